@@ -1,0 +1,147 @@
+// Reads one of a feed's CSV files a row at a time, and collects that file's problems.
+import csv
+import ./problems { File, Problems }
+
+pub type Sheet {
+  pub readonly file: File,
+  pub readonly line: Int = 1,  // where the current row starts
+  pub problems: Problems = Problems(),
+  rest: [u8],
+  lines_read: Int = 0,
+  reader: csv.LineReader,
+  columns: List<Text> = [],
+  missing_columns: List<Text> = [],
+  cells: List<Text> = [],
+  has_warned_of_spaces: Bool = false,
+}
+
+// Reads the header. A file without a usable one has no rows.
+pub fn Sheet.open(file: File, contents: [u8], required_columns: [Str]) -> Sheet {
+  var reader = csv.line_reader(',')
+  reader.reread_after_error = true
+  reader.max_row_bytes = Size.largest()
+
+  var sheet = Sheet { file, rest: contents, reader }
+  match sheet.advance() {
+    :row => sheet.use_header(required_columns)
+    :invalid(reason) => sheet.error("the header isn't valid CSV: {reason.message()}")
+    :need_input => sheet.problems.error(file, none, "the file is empty")
+  }
+
+  sheet
+}
+
+fn Sheet.use_header(edit self, required_columns: [Str]) {
+  @columns = @cells.map(cell => copy cell.trim())
+  @warn_of_spaces()
+
+  var seen = Set<Text>()
+  for column in copy @columns {
+    if seen.has(column) and not column.is_empty() { @error("the column {column} is repeated") }
+    seen.add(column)
+  }
+
+  for column in required_columns {
+    if seen.has(column) { continue }
+    @error("the column {column} is missing")
+    @missing_columns.push(column)
+  }
+}
+
+// Moves to the next row, or returns false at the end. A damaged row is reported and then read as
+// well as it can be, so that its times are still checked and its ID can still be referred to.
+pub fn Sheet.next(edit self) -> Bool {
+  if @columns.is_empty() { return false }
+  match @advance() {
+    :need_input => return false
+    :invalid(reason) => @error("the row isn't valid CSV: {reason.message()}")
+    :row => if @cells.size != @columns.size {
+      values = @cells.size.with_noun("value", "values")
+      @error("the row has {values}, but the header has {@columns.size}")
+    }
+  }
+
+  // GTFS forbids these, and a pair of stray quotes would otherwise hide the rows between them.
+  if @cells.any(cell => cell.has('\n')) { @error("a quoted value runs over more than one line") }
+  @warn_of_spaces()
+  true
+}
+
+// Fills `cells` and `line` from the next row. Returns :need_input at the end of the file.
+fn Sheet.advance(edit self) -> csv.LineResult {
+  loop {
+    step = if @reader.reread_next() is some(again) {
+      again
+    } else if not @rest.is_empty() {
+      @read_line()
+    } else if @reader.is_mid_row() {
+      @reader.end()
+    } else {
+      return :need_input
+    }
+
+    match step {
+      :need_input => continue
+      :row => @cells = @reader.row
+      :invalid(_) => @cells = split_at_commas(@reader.raw_lines())
+    }
+
+    @line = @reader.line
+    return step
+  }
+}
+
+fn Sheet.read_line(edit self) -> csv.LineResult {
+  end = if @rest.find('\n') is some(at) { at + 1 } else { @rest.size }
+  line = @rest[..end]
+  @rest = @rest[end..]
+  @lines_read += 1
+  if line.utf8() is not none { return @reader.add_line(line) }
+
+  @problems.error(@file, @lines_read, "the line isn't valid UTF-8")
+  @reader.add_line(line.utf8_lossy())
+}
+
+fn split_at_commas(line: [u8]) -> List<Text> {
+  line.utf8_lossy().split(',').map(cell => copy cell.trim().trim_chars("\""))
+}
+
+// A feed that pads one value tends to pad them all, so this warns once for each file.
+fn Sheet.warn_of_spaces(edit self) {
+  if @has_warned_of_spaces or @cells.all(cell => cell.trim().size == cell.size) { return }
+  @has_warned_of_spaces = true
+  @warn("spaces around values are ignored, here and in the rest of the file")
+}
+
+pub fn Sheet.error(edit self, take message: Text) { @problems.error(@file, @line, message) }
+
+pub fn Sheet.warn(edit self, take message: Text) { @problems.warn(@file, @line, message) }
+
+pub fn Sheet.has_column(self, column: Str) -> Bool { @columns.any(name => name == column) }
+
+// Returns the current row's value, which is empty if the file or the row doesn't have the column.
+pub fn Sheet.text(self, column: Str) -> Str {
+  at = @columns.find_where(name => name == column) else return ""
+  cell = @cells.get(at) else return ""
+  cell.trim()
+}
+
+// Returns whether the value is there, and reports it if not, unless the header already was.
+pub fn Sheet.require_value(edit self, column: Str) -> Bool {
+  if not @text(column).is_empty() { return true }
+  if not @missing_columns.any(name => name == column) { @error("{column} is missing") }
+  false
+}
+
+// Parses a value that may be empty. If it's bad, this reports that it isn't what was `expected`.
+pub fn Sheet.optional<T: Owned>(edit self, column: Str, expected: Str, parse: fn(Str) -> T?) -> T? {
+  text = @text(column)
+  if text.is_empty() { return none }
+  value = parse(text)
+  if value is none { @error("{column} \"{text}\" isn't {expected}") }
+  value
+}
+
+pub fn Sheet.required<T: Owned>(edit self, column: Str, expected: Str, parse: fn(Str) -> T?) -> T? {
+  if @require_value(column) { @optional(column, expected, parse) } else { none }
+}

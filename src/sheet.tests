@@ -1,0 +1,70 @@
+// Returns each row as its line and its values of a and b, and then the problems.
+fn read_all(contents: [u8]) -> List<Text> {
+  var sheet = Sheet.open(:stops, contents, ["a"]), rows = List<Text>()
+  while sheet.next() {
+    _ = sheet.require_value("a")
+    rows.push("{sheet.line} {sheet.text("a")}|{sheet.text("b")}")
+  }
+
+  rows + sheet.problems.found.map(problem => problem.text())
+}
+
+test "columns are found by name, past a byte-order mark, CR LF, quotes and blank lines" {
+  expect read_all("\u{feff}\"b\",x,a\r\n\r\n\"1,\"\"2\"\"\",,3\r\n\n4,,5")
+    == ["3 3|1,\"2\"", "5 5|4"]
+}
+
+test "lines stay true after a value with a line break" {
+  expect read_all("a,b\n1,\"x\ny\"\n,z\n") == [
+    "2 1|x\ny",
+    "4 |z",
+    "stops.txt:2: error: a quoted value runs over more than one line",
+    "stops.txt:4: error: a is missing",
+  ]
+}
+
+test "a quote that's never closed hides no rows" {
+  expect read_all("a,b\n1,\"x\n2,y\n3,z\n") == [
+    "2 1|x",
+    "3 2|y",
+    "4 3|z",
+    "stops.txt:2: error: the row isn't valid CSV: a quote isn't closed",
+  ]
+  expect read_all("a,b\n1,\"x\n2,\"y\"\n3,z\n")[..3] == ["2 1|x", "3 2|y", "4 3|z"]
+}
+
+test "a damaged row is reported, and still read" {
+  expect read_all(concat(["a,b\n1\n2,x,y\n3,caf", [0xe9], "\n"])) == [
+    "2 1|",
+    "3 2|x",
+    "4 3|caf\u{fffd}",
+    "stops.txt:2: error: the row has 1 value, but the header has 2",
+    "stops.txt:3: error: the row has 3 values, but the header has 2",
+    "stops.txt:4: error: the line isn't valid UTF-8",
+  ]
+}
+
+test "a bad header is reported once" {
+  expect read_all("") == ["stops.txt: error: the file is empty"]
+  expect read_all("b\n1\n") == ["2 |1", "stops.txt:1: error: the column a is missing"]
+  expect read_all("a,a\n1,2\n") == ["2 1|", "stops.txt:1: error: the column a is repeated"]
+  expect read_all("\"a,b\n1,2\n")
+    == ["stops.txt:1: error: the header isn't valid CSV: a quote isn't closed"]
+}
+
+test "spaces are dropped, with one warning" {
+  expect read_all("a,b\n 1,2 \n3, 4\n") == [
+    "2 1|2",
+    "3 3|4",
+    "stops.txt:2: warning: spaces around values are ignored, here and in the rest of the file",
+  ]
+}
+
+test "a bad value is reported with what was expected" {
+  var sheet = Sheet.open(:stops, "a,b,c\n1,x,\n", [])
+  expect sheet.next()
+  expect sheet.required("a", "a number", text => text.to_int()) == 1
+  expect sheet.optional("b", "a number", text => text.to_int()) is none
+  expect sheet.optional("c", "a number", text => text.to_int()) is none
+  expect sheet.problems.found.map(problem => problem.message) == ["b \"x\" isn't a number"]
+}

@@ -1,16 +1,21 @@
 // Reads and checks a whole feed.
+import zone { Zone }
+import ./agencies
 import ./problems { File, Problems }
+import ./routes { Routes }
 
 // The contents of the files that the feed has.
 pub type Files = Map<File, List<u8>>
 
-pub data Feed { problems: Problems }
+pub data Feed { zone: Zone?, routes: Routes, problems: Problems }
 
 pub fn read(files: Files) -> Feed {
   var problems = Problems()
   check_presence(files, edit problems)
+  all_agencies = agencies.read(files.get(:agency), edit problems)
+  all_routes = routes.read(files.get(:routes), all_agencies, edit problems)
   problems.sort()
-  Feed { problems }
+  Feed { zone: all_agencies.zone, routes: all_routes, problems }
 }
 
 fn check_presence(files: Files, edit problems: Problems) {

@@ -34,6 +34,8 @@ pub fn Problems.warn(edit self, file: File, line: Int?, take message: Text) {
   @found.push(Problem { file, line, severity: :warning, message })
 }
 
+pub fn Problems.add_all(edit self, other: Problems) { @found.extend(other.found) }
+
 pub fn Problems.sort(edit self) {
   @found.sort_by(problem => (Int(problem.file), problem.line else 0))
 }

@@ -15,13 +15,14 @@ pub type Sheet {
   has_warned_of_spaces: Bool = false,
 }
 
-// Reads the header. A file without a usable one has no rows.
-pub fn Sheet.open(file: File, contents: [u8], required_columns: [Str]) -> Sheet {
+// Reads the header. A file that's absent, or has no usable header, has no rows.
+pub fn Sheet.open(file: File, contents: [u8]?, required_columns: [Str]) -> Sheet {
   var reader = csv.line_reader(',')
   reader.reread_after_error = true
   reader.max_row_bytes = Size.largest()
 
-  var sheet = Sheet { file, rest: contents, reader }
+  var sheet = Sheet { file, rest: contents else [], reader }
+  if contents is none { return sheet }
   match sheet.advance() {
     :row => sheet.use_header(required_columns)
     :invalid(reason) => sheet.error("the header isn't valid CSV: {reason.message()}")
@@ -51,7 +52,7 @@ fn Sheet.use_header(edit self, required_columns: [Str]) {
 // Moves to the next row, or returns false at the end. A damaged row is reported and then read as
 // well as it can be, so that its times are still checked and its ID can still be referred to.
 pub fn Sheet.next(edit self) -> Bool {
-  if @columns.is_empty() { return false }
+  if not @has_header() { return false }
   match @advance() {
     :need_input => return false
     :invalid(reason) => @error("the row isn't valid CSV: {reason.message()}")
@@ -116,6 +117,8 @@ fn Sheet.warn_of_spaces(edit self) {
 pub fn Sheet.error(edit self, take message: Text) { @problems.error(@file, @line, message) }
 
 pub fn Sheet.warn(edit self, take message: Text) { @problems.warn(@file, @line, message) }
+
+pub fn Sheet.has_header(self) -> Bool { not @columns.is_empty() }
 
 pub fn Sheet.has_column(self, column: Str) -> Bool { @columns.any(name => name == column) }
 

@@ -1,0 +1,34 @@
+import ./samples { problems_with }
+
+const header = "agency_id,agency_name,agency_url,agency_timezone"
+
+test "a lone agency needs no ID" {
+  expect problems_with(:agency, [header, ",Metro,http://metro.example,UTC"]).is_empty()
+}
+
+test "there has to be an agency" {
+  expect problems_with(:agency, [header]) == ["agency.txt: error: the file has no agencies"]
+}
+
+test "bad values" {
+  expect problems_with(:agency, [header, "A,,metro.example,Mars/Olympus"]) == [
+    "agency.txt:2: error: agency_name is missing",
+    `agency.txt:2: error: agency_url "metro.example" isn't an http or https URL`,
+    `agency.txt:2: error: agency_timezone "Mars/Olympus" isn't a time zone, such as Europe/Paris`,
+  ]
+}
+
+test "several agencies need their own IDs and one time zone, and each route has to name one" {
+  expect problems_with(:agency, [
+    header,
+    ",Metro,http://metro.example,Europe/Paris",
+    "B,Bus,http://bus.example,Europe/Paris",
+    "B,Boat,http://boat.example,Europe/Oslo",
+  ])
+    == [
+      "agency.txt:2: error: agency_id is missing, and the feed has several agencies",
+      `agency.txt:4: error: agency_id "B" is already defined on line 3`,
+      `agency.txt:4: error: agency_timezone "Europe/Oslo" isn't the first agency's`,
+      "routes.txt:2: error: agency_id is missing",
+    ]
+}

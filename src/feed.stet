@@ -3,19 +3,21 @@ import zone { Zone }
 import ./agencies
 import ./problems { File, Problems }
 import ./routes { Routes }
+import ./stops { Stops }
 
 // The contents of the files that the feed has.
 pub type Files = Map<File, List<u8>>
 
-pub data Feed { zone: Zone?, routes: Routes, problems: Problems }
+pub data Feed { zone: Zone?, stops: Stops, routes: Routes, problems: Problems }
 
 pub fn read(files: Files) -> Feed {
   var problems = Problems()
   check_presence(files, edit problems)
   all_agencies = agencies.read(files.get(:agency), edit problems)
+  all_stops = stops.read(files.get(:stops), edit problems)
   all_routes = routes.read(files.get(:routes), all_agencies, edit problems)
   problems.sort()
-  Feed { zone: all_agencies.zone, routes: all_routes, problems }
+  Feed { zone: all_agencies.zone, stops: all_stops, routes: all_routes, problems }
 }
 
 fn check_presence(files: Files, edit problems: Problems) {

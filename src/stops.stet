@@ -1,0 +1,85 @@
+// Reads stops.txt.
+import ./fields
+import ./ids { Ids }
+import ./problems { Problems }
+import ./sheet { Sheet }
+
+// These are in the order of their location_type codes. `is_public` kinds need a name and a
+// position.
+pub table Kind  | noun: Str            | is_public: Bool | needs_parent: Bool {
+  platform      | "a stop or platform" | true            | false
+  station       | "a station"          | true            | false
+  entrance      | "an entrance"        | true            | true
+  node          | "a generic node"     | false           | true
+  boarding_area | "a boarding area"    | false           | true
+}
+
+table parent_kind(kind: Kind) -> Kind? {
+  :platform or :entrance or :node => :station
+  :boarding_area                  => :platform
+  :station                        => none
+}
+
+// `kind` is none if location_type is bad.
+pub data Stop { line: Int, name: Text, kind: Kind?, parent_id: Text }
+pub data Stops { ids: Ids, by_id: Map<Text, Stop> }
+
+pub fn read(contents: [u8]?, edit problems: Problems) -> Stops {
+  var sheet = Sheet.open(:stops, contents, ["stop_id"])
+  var stops = Stops { ids: Ids("stops.txt", sheet.has_column("stop_id")), by_id: Map() }
+  var children = List<Stop>()
+  while sheet.next() {
+    new_id = stops.ids.define(edit sheet, "stop_id")
+    stop = read_stop(edit sheet)
+    if not stop.parent_id.is_empty() { children.push(stop) }
+    if new_id is some(id) { stops.by_id[id] = stop }
+  }
+
+  problems.add_all(sheet.problems)
+
+  // A parent may come later in the file than its child.
+  for child in children {
+    if stops.parent_problem(child) is some(message) { problems.error(:stops, child.line, message) }
+  }
+
+  stops
+}
+
+fn read_stop(edit sheet: Sheet) -> Stop {
+  kind = read_kind(edit sheet)
+  if kind?.is_public else false {
+    for column in ["stop_name", "stop_lat", "stop_lon"] { _ = sheet.require_value(column) }
+  }
+
+  if kind?.needs_parent else false { _ = sheet.require_value("parent_station") }
+  _ = sheet.optional("stop_lat", "a latitude from -90 to 90", text => degrees(text, 90))
+  _ = sheet.optional("stop_lon", "a longitude from -180 to 180", text => degrees(text, 180))
+  _ = fields.time_zone(edit sheet, "stop_timezone")
+  _ = fields.choice(edit sheet, "wheelchair_boarding", 0, 2)
+  fields.check_url(edit sheet, "stop_url")
+  Stop {
+    line: sheet.line,
+    name: sheet.text("stop_name"),
+    kind,
+    parent_id: sheet.text("parent_station"),
+  }
+}
+
+fn read_kind(edit sheet: Sheet) -> Kind? {
+  if sheet.text("location_type").is_empty() { return :platform }
+  Kind.all[try fields.choice(edit sheet, "location_type", 0, Kind.all.size - 1)]
+}
+
+fn degrees(text: Str, limit: F64) -> F64? {
+  value = try text.to_float()
+  if -limit <= value <= limit { value } else { none }
+}
+
+fn Stops.parent_problem(self, child: Stop) -> Text? {
+  parent_id = child.parent_id
+  if @ids.is_broken(parent_id) { return "parent_station \"{parent_id}\" isn't in stops.txt" }
+  expected = parent_kind(try child.kind) else return "a station can't have a parent_station"
+  actual = try @by_id.get(parent_id)?.kind
+  if actual == expected { return none }
+  "parent_station \"{parent_id}\" is {actual.noun}, but has to be {expected.noun}"
+}

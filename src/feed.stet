@@ -1,6 +1,7 @@
 // Reads and checks a whole feed.
 import zone { Zone }
 import ./agencies
+import ./calendar { Calendar }
 import ./problems { File, Problems }
 import ./routes { Routes }
 import ./stops { Stops }
@@ -8,7 +9,7 @@ import ./stops { Stops }
 // The contents of the files that the feed has.
 pub type Files = Map<File, List<u8>>
 
-pub data Feed { zone: Zone?, stops: Stops, routes: Routes, problems: Problems }
+pub data Feed { zone: Zone?, stops: Stops, routes: Routes, calendar: Calendar, problems: Problems }
 
 pub fn read(files: Files) -> Feed {
   var problems = Problems()
@@ -16,8 +17,15 @@ pub fn read(files: Files) -> Feed {
   all_agencies = agencies.read(files.get(:agency), edit problems)
   all_stops = stops.read(files.get(:stops), edit problems)
   all_routes = routes.read(files.get(:routes), all_agencies, edit problems)
+  services = calendar.read(files.get(:calendar), files.get(:calendar_dates), edit problems)
   problems.sort()
-  Feed { zone: all_agencies.zone, stops: all_stops, routes: all_routes, problems }
+  Feed {
+    zone: all_agencies.zone,
+    stops: all_stops,
+    routes: all_routes,
+    calendar: services,
+    problems,
+  }
 }
 
 fn check_presence(files: Files, edit problems: Problems) {

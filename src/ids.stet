@@ -24,6 +24,9 @@ pub fn Ids.define(edit self, edit sheet: Sheet, column: Str) -> Text? {
   id
 }
 
+// Adds an ID that may be on many rows.
+pub fn Ids.include(edit self, id: Str, line: Int) { _ = @lines.get_or_insert(id, line) }
+
 pub fn Ids.is_broken(self, id: Str) -> Bool { @is_readable and not @lines.has(id) }
 
 // Reports the row's value if it's missing, or isn't one of these IDs.

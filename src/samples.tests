@@ -21,7 +21,7 @@ pub fn sample_lines(file: File) -> List<Text> {
     ]
     :routes => ["route_id,route_short_name,route_type", "R,10,3"]
     :calendar => [calendar_header, "WK,1,1,1,1,1,0,0,20270101,20271231"]
-    :calendar_dates => ["service_id,date,exception_type", "WK,20270118,2"]
+    :calendar_dates => ["service_id,date,exception_type", "WK,20270109,1"]
     :trips => ["route_id,service_id,trip_id", "R,WK,T"]
     :stop_times => [stop_times_header, "T,1,S1,08:00:00,08:00:00", "T,2,S2,08:10:00,08:10:00"]
   }

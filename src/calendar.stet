@@ -1,0 +1,96 @@
+// Reads calendar.txt and calendar_dates.txt, which define services between them.
+import time { Date }
+import ./fields
+import ./ids { Ids }
+import ./problems { Problems }
+import ./service { Exception, Service, Weekly }
+import ./sheet { Sheet }
+
+pub data Calendar { ids: Ids, services: Map<Text, Service> }
+
+// These start with Monday, as `Date.weekday` does.
+pub const day_names: [Str; 7] = [
+  "monday",
+  "tuesday",
+  "wednesday",
+  "thursday",
+  "friday",
+  "saturday",
+  "sunday",
+]
+
+pub fn Calendar.runs(self, service_id: Str, date: Date) -> Bool {
+  claim result == (@services.get(service_id) is some(service) and service.runs_on(date))
+
+  service = @services.get(service_id) else return false
+  service.runs_on(date)
+}
+
+pub fn read(patterns: [u8]?, exceptions: [u8]?, edit problems: Problems) -> Calendar {
+  var columns: List<Str> = ["service_id", "start_date", "end_date"]
+  columns.extend(day_names)
+  var weeks = Sheet.open(:calendar, patterns, columns)
+  var dates = Sheet.open(:calendar_dates, exceptions, ["service_id", "date", "exception_type"])
+  is_readable = weeks.has_column("service_id") or dates.has_column("service_id")
+  ids = Ids("calendar.txt or calendar_dates.txt", is_readable)
+
+  var calendar = Calendar { ids, services: Map() }
+  while weeks.next() {
+    new_id = calendar.ids.define(edit weeks, "service_id")
+    weekly = read_weekly(edit weeks)
+    if new_id is some(id) { calendar.services[id] = Service(weekly) }
+  }
+
+  while dates.next() { calendar.read_exception(edit dates) }
+  problems.add_all(weeks.problems)
+  problems.add_all(dates.problems)
+  calendar
+}
+
+fn read_weekly(edit sheet: Sheet) -> Weekly? {
+  var days = [false; 7]
+  for at, column in day_names {
+    days[at] = sheet.require_value(column) and fields.choice(edit sheet, column, 0, 1) == 1
+  }
+
+  start = read_date(edit sheet, "start_date")
+  end = read_date(edit sheet, "end_date")
+  weekly = Weekly { days, first: try start, last: try end }
+  if weekly.last < weekly.first { sheet.error("end_date is before start_date") }
+  weekly
+}
+
+fn Calendar.read_exception(edit self, edit sheet: Sheet) {
+  has_id = sheet.require_value("service_id")
+  when = read_date(edit sheet, "date")
+  kind = sheet.required("exception_type", "1 (added) or 2 (removed)", text => exception_type(text))
+  if not has_id { return }
+
+  id = copy sheet.text("service_id")
+  @ids.include(id, sheet.line)
+  edit service = @services.get_or_insert(id, Service(none))
+  (some(date), some(exception)) = (when, kind) else return
+  if not service.add_exception(date, exception) {
+    sheet.error("service_id \"{id}\" already has an exception on {date}")
+  } else if exception is :removed and service.weekly is none {
+    // If the ID is misspelled, the service that was meant still runs.
+    sheet.warn("service_id \"{id}\" has no weekly pattern to remove {date} from")
+  }
+}
+
+table exception_type(text: Str) -> Exception? {
+  "1"  => :added
+  "2"  => :removed
+  else => none
+}
+
+fn read_date(edit sheet: Sheet, column: Str) -> Date? {
+  sheet.required(column, "a date written as YYYYMMDD", text => parse_date(text))
+}
+
+// Reads YYYYMMDD.
+pub fn parse_date(text: Str) -> Date? {
+  if text.size != 8 { return none }
+  digits = try text.parse_digits(10)
+  Date.of(digits / 10_000, digits / 100 % 100, digits % 100)
+}

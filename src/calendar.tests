@@ -1,0 +1,80 @@
+import ./feed
+import ./samples { calendar_header, file_of, problems_with, sample }
+
+const dates_header = "service_id,date,exception_type"
+
+// Returns the days of January 2027 on which the service X runs. The 4th is a Monday.
+fn january(patterns: List<Text>, exceptions: List<Text>) -> List<Int> {
+  var files = sample()
+  files[:calendar] = file_of([calendar_header, patterns.join("\n")])
+  files[:calendar_dates] = file_of([dates_header, exceptions.join("\n")])
+  calendar = feed.read(files).calendar
+  var days = List<Int>()
+  for day in 1..=31 {
+    if calendar.runs("X", Date.of(2027, 1, day) else panic("January has 31 days")) {
+      days.push(day)
+    }
+  }
+
+  days
+}
+
+test "each column is its own day of the week" {
+  day = each(0..7)
+  flags = List.filled_by(7, at => if at == day { "1" } else { "0" }).join(",")
+  expect january(["X,{flags},20270104,20270117"], []) == [4 + day, 11 + day]
+}
+
+test "both ends of the range are included" {
+  expect january(["X,1,1,1,1,1,1,1,20270105,20270107"], []) == [5, 6, 7]
+  expect january(["X,1,1,1,1,1,1,1,20270105,20270105"], []) == [5]
+  expect january(["X,0,0,0,0,0,0,1,00000101,99991231"], []) == [3, 10, 17, 24, 31]
+}
+
+test "exceptions override the pattern, even outside its range" {
+  exceptions: List<Text> = ["X,20270111,2", "X,20270109,1", "X,20270130,1", "Y,20270104,2"]
+  expect january(["X,1,0,0,0,0,0,0,20270101,20270120"], exceptions) == [4, 9, 18, 30]
+}
+
+test "a service can be made of exceptions alone" {
+  expect january([], ["X,20270120,1", "X,20270102,1", "X,20270103,2"]) == [2, 20]
+  expect january([], []).is_empty()
+}
+
+test "where rows conflict, the first counts" {
+  patterns: List<Text> = ["X,1,0,0,0,0,0,0,20270101,20270112", "X,1,1,1,1,1,1,1,20270101,20270131"]
+  expect january(patterns, ["X,20270104,2", "X,20270104,1"]) == [11]
+}
+
+test "bad patterns" {
+  expect problems_with(:calendar, [
+    calendar_header,
+    "WK,1,1,1,1,1,2,,20270102,20270101",
+    "WK,1,1,1,1,1,0,0,2027-01-01,20270229",
+  ])
+    == [
+      `calendar.txt:2: error: saturday "2" isn't 0 or 1`,
+      "calendar.txt:2: error: sunday is missing",
+      "calendar.txt:2: error: end_date is before start_date",
+      `calendar.txt:3: error: service_id "WK" is already defined on line 2`,
+      `calendar.txt:3: error: start_date "2027-01-01" isn't a date written as YYYYMMDD`,
+      `calendar.txt:3: error: end_date "20270229" isn't a date written as YYYYMMDD`,
+    ]
+}
+
+test "bad exceptions" {
+  expect problems_with(:calendar_dates, [
+    dates_header,
+    "WK,20280229,1",
+    "WK,20280229,2",
+    ",,0",
+    "wk,20270118,2",
+  ])
+    == [
+      `calendar_dates.txt:3: error: service_id "WK" already has an exception on 2028-02-29`,
+      "calendar_dates.txt:4: error: service_id is missing",
+      "calendar_dates.txt:4: error: date is missing",
+      `calendar_dates.txt:4: error: exception_type "0" isn't 1 (added) or 2 (removed)`,
+      `calendar_dates.txt:5: warning: service_id "wk" has no weekly pattern to remove 2027-01-18 from`,
+    ]
+}

@@ -4,12 +4,21 @@ import ./agencies
 import ./calendar { Calendar }
 import ./problems { File, Problems }
 import ./routes { Routes }
+import ./stop_times
 import ./stops { Stops }
+import ./trips { Trip }
 
 // The contents of the files that the feed has.
 pub type Files = Map<File, List<u8>>
 
-pub data Feed { zone: Zone?, stops: Stops, routes: Routes, calendar: Calendar, problems: Problems }
+pub data Feed {
+  zone: Zone?,
+  stops: Stops,
+  routes: Routes,
+  calendar: Calendar,
+  trips: List<Trip>,
+  problems: Problems,
+}
 
 pub fn read(files: Files) -> Feed {
   var problems = Problems()
@@ -18,12 +27,15 @@ pub fn read(files: Files) -> Feed {
   all_stops = stops.read(files.get(:stops), edit problems)
   all_routes = routes.read(files.get(:routes), all_agencies, edit problems)
   services = calendar.read(files.get(:calendar), files.get(:calendar_dates), edit problems)
+  var all_trips = trips.read(files.get(:trips), all_routes.ids, services.ids, edit problems)
+  stop_times.read(files.get(:stop_times), all_stops, edit all_trips, edit problems)
   problems.sort()
   Feed {
     zone: all_agencies.zone,
     stops: all_stops,
     routes: all_routes,
     calendar: services,
+    trips: all_trips.list,
     problems,
   }
 }

@@ -1,0 +1,61 @@
+// Reads trips.txt.
+import ./fields
+import ./ids { Ids }
+import ./problems { Problems }
+import ./service_time { ServiceTime }
+import ./sheet { Sheet }
+
+// These are in the order of their pickup_type codes.
+pub type Pickup = regular | not_offered | phone_agency | ask_driver
+
+// A trip's call at a stop, which is a row of stop_times.txt. A time is none if it's empty or bad,
+// and `is_untimed` means that both were empty.
+pub data Call {
+  line: Int,
+  sequence: Int,
+  stop_id: Text,
+  arrival: ServiceTime?,
+  departure: ServiceTime?,
+  is_untimed: Bool = false,
+  is_approximate: Bool = false,
+  pickup: Pickup = :regular,
+  headsign: Text = "",
+}
+
+// `calls` is in order of stop_sequence.
+pub data Trip {
+  line: Int,
+  id: Text,
+  route_id: Text,
+  service_id: Text,
+  headsign: Text,
+  calls: List<Call> = [],
+}
+
+pub data Trips { ids: Ids, list: List<Trip> }
+
+// The trips have no calls until stop_times.txt is read.
+pub fn read(contents: [u8]?, route_ids: Ids, service_ids: Ids, edit problems: Problems) -> Trips {
+  var sheet = Sheet.open(:trips, contents, ["route_id", "service_id", "trip_id"])
+  var trips = Trips { ids: Ids("trips.txt", sheet.has_column("trip_id")), list: [] }
+  while sheet.next() {
+    new_id = trips.ids.define(edit sheet, "trip_id")
+    route_ids.check_reference(edit sheet, "route_id")
+    service_ids.check_reference(edit sheet, "service_id")
+    _ = fields.choice(edit sheet, "direction_id", 0, 1)
+    _ = fields.choice(edit sheet, "wheelchair_accessible", 0, 2)
+    _ = fields.choice(edit sheet, "bikes_allowed", 0, 2)
+
+    id = new_id else continue
+    trips.list.push(Trip {
+      line: sheet.line,
+      id,
+      route_id: sheet.text("route_id"),
+      service_id: sheet.text("service_id"),
+      headsign: sheet.text("trip_headsign"),
+    })
+  }
+
+  problems.add_all(sheet.problems)
+  trips
+}

@@ -1,4 +1,5 @@
 // Reads stop_times.txt.
+import ./backward
 import ./fields
 import ./problems { Problems }
 import ./service_time { ServiceTime }
@@ -23,7 +24,10 @@ pub fn read(contents: [u8]?, stops: Stops, edit trips: Trips, edit problems: Pro
     check_stop(edit sheet, stops)
     sequence = sheet.required("stop_sequence", "a whole number", text => fields.whole_number(text))
     call = read_call(edit sheet, sequence else 0)
-    if sequence is not none and not sheet.text("trip_id").is_empty() {
+    if sequence is none or sheet.text("trip_id").is_empty() {
+      // The call has no place in a trip, so its times can only be compared with each other.
+      backward.check([call], edit sheet.problems)
+    } else {
       calls_by_trip.get_or_insert(sheet.text("trip_id"), []).push(call)
     }
   }
@@ -33,6 +37,7 @@ pub fn read(contents: [u8]?, stops: Stops, edit trips: Trips, edit problems: Pro
     calls.sort_by(call => call.sequence)
     check_sequence(calls, edit problems)
     check_ends(calls, edit problems)
+    backward.check(calls, edit problems)
   }
 
   for edit trip in trips.list {

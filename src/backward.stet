@@ -1,0 +1,77 @@
+// Finds times that run backward within a trip.
+import ./problems { Problems }
+import ./service_time { ServiceTime, format }
+import ./trips { Call }
+
+type Column = arrival_time | departure_time
+data Stamp { line: Int, column: Column, time: ServiceTime }
+
+spec fn is_backward(earlier: ServiceTime?, later: ServiceTime?) -> Bool {
+  earlier is some(first) and later is some(second) and second < first
+}
+
+// No time is before any that precedes it, however far back.
+spec fn runs_forward(calls: [Call]) -> Bool {
+  (every call in calls { not is_backward(call.arrival, call.departure) })
+    and every j in 0..calls.size {
+      every i in 0..j {
+        not is_backward(calls[i].arrival, calls[j].arrival)
+          and not is_backward(calls[i].arrival, calls[j].departure)
+          and not is_backward(calls[i].departure, calls[j].arrival)
+          and not is_backward(calls[i].departure, calls[j].departure)
+      }
+    }
+}
+
+// Takes one trip's calls, in order. Each time is compared with the one before it, and not with the
+// latest so far, so that one time that's far too late is one error and not one for each later stop.
+pub fn check(calls: [Call], edit problems: Problems) {
+  claim (problems.count(:error) > (old problems).count(:error)) == not runs_forward(calls)
+
+  var previous: Stamp? = none
+  spec errors = problems.count(:error)
+  for at, call in calls {
+    invariant problems.count(:error) >= errors
+    invariant (problems.count(:error) == errors) == runs_forward(calls[..at])
+    invariant match previous {
+      none => every i in 0..at { calls[i].arrival is none and calls[i].departure is none }
+      some(last) => any i in 0..at {
+        calls[i].arrival == last.time or calls[i].departure == last.time
+      }
+    }
+
+    invariant every i in 0..at {
+      if problems.count(:error) == errors {
+        not is_backward(calls[i].arrival, previous?.time)
+          and not is_backward(calls[i].departure, previous?.time)
+      }
+    }
+
+    if call.arrival is some(time) {
+      advance(edit previous, Stamp { line: call.line, column: :arrival_time, time }, edit problems)
+    }
+
+    if call.departure is some(time) {
+      advance(
+        edit previous,
+        Stamp { line: call.line, column: :departure_time, time },
+        edit problems,
+      )
+    }
+  }
+}
+
+fn advance(edit previous: Stamp?, next: Stamp, edit problems: Problems) {
+  if previous is some(last) and next.time < last.time {
+    problems.error(:stop_times, next.line, describe(last, next))
+  }
+
+  previous = next
+}
+
+fn describe(last: Stamp, next: Stamp) -> Text {
+  place = if last.line == next.line { "" } else { " on line {last.line}" }
+  "time runs backward: {next.text()} is before {last.text()}{place}"
+}
+
+fn Stamp.text(self) -> Text { "{@column.name} {format(@time)}" }

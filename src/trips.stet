@@ -22,6 +22,10 @@ pub data Call {
   headsign: Text = "",
 }
 
+// Where only one time is given, it stands for both.
+pub fn Call.arrives(self) -> ServiceTime? { @arrival else @departure }
+pub fn Call.leaves(self) -> ServiceTime? { @departure else @arrival }
+
 // `calls` is in order of stop_sequence.
 pub data Trip {
   line: Int,

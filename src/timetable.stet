@@ -1,0 +1,119 @@
+// Which trips call at a stop on a service date, and in what order.
+import time { Date }
+import ./calendar { Calendar }
+import ./service_time { ServiceTime }
+import ./trips { Call, Trip }
+
+// An untimed call has the trip's nearest times on each side, which only a bad feed lacks.
+pub type When = at(ServiceTime) | between(earlier: ServiceTime?, later: ServiceTime?)
+
+// One line of a timetable, which is for `trips[trip].calls[call]`.
+pub data Visit { trip: Size, call: Size, when: When }
+
+spec fn is_served(
+  trip: Trip,
+  call: Int,
+  calendar: Calendar,
+  stop_ids: Set<Text>,
+  date: Date,
+) -> Bool {
+  0 <= call < trip.calls.size
+    and stop_ids.has(trip.calls[call].stop_id)
+    and calendar.runs(trip.service_id, date)
+}
+
+spec fn has_time_of(when: When, call: Call) -> Bool {
+  match when {
+    :at(time) => call.departure == time or (call.departure is none and call.arrival == time)
+    :between(_, _) => call.departure is none and call.arrival is none
+  }
+}
+
+spec fn belongs(
+  visit: Visit,
+  trips: [Trip],
+  calendar: Calendar,
+  stop_ids: Set<Text>,
+  date: Date,
+) -> Bool {
+  visit.trip < trips.size
+    and is_served(trips[visit.trip], visit.call, calendar, stop_ids, date)
+    and has_time_of(visit.when, trips[visit.trip].calls[visit.call])
+}
+
+spec fn times_listed(visits: [Visit], trip: Int, call: Int) -> Int {
+  visits.count(visit => visit.trip == trip and visit.call == call)
+}
+
+pub fn visits(trips: [Trip], calendar: Calendar, stop_ids: Set<Text>, date: Date) -> List<Visit> {
+  // Each call that's made there on that date is listed once.
+  claim every t, trip in trips {
+    every c in 0..trip.calls.size {
+      if is_served(trip, c, calendar, stop_ids, date) { times_listed(result, t, c) == 1 }
+    }
+  }
+
+  // Nothing else is listed, and each time is the feed's own, which isn't wrapped at midnight.
+  claim every visit in result { belongs(visit, trips, calendar, stop_ids, date) }
+
+  // So 25:10:00 comes after 23:50:00.
+  claim every j in 0..result.size {
+    every i in 0..j {
+      if result[i].when is :at(first) and result[j].when is :at(second) { first <= second }
+    }
+  }
+
+  var found = List<Visit>()
+  for t, trip in trips {
+    invariant every visit in found {
+      visit.trip < t and belongs(visit, trips, calendar, stop_ids, date)
+    }
+
+    invariant every u in 0..t {
+      every d in 0..trips[u].calls.size {
+        if is_served(trips[u], d, calendar, stop_ids, date) { times_listed(found, u, d) == 1 }
+      }
+    }
+
+    if not calendar.runs(trip.service_id, date) { continue }
+    for c, call in trip.calls {
+      invariant every visit in found {
+        (visit.trip < t or (visit.trip == t and visit.call < c))
+          and belongs(visit, trips, calendar, stop_ids, date)
+      }
+
+      invariant every u in 0..=t {
+        every d in 0..trips[u].calls.size {
+          if (u < t or d < c) and is_served(trips[u], d, calendar, stop_ids, date) {
+            times_listed(found, u, d) == 1
+          }
+        }
+      }
+
+      prove times_listed(found, t, c) == 0
+      if stop_ids.has(call.stop_id) {
+        found.push(Visit { trip: t, call: c, when: timing(trip.calls, c) })
+      }
+    }
+  }
+
+  found.sorted_by(visit => rank(visit.when))
+}
+
+fn timing(calls: [Call], at: Size) -> When {
+  require at < calls.size
+  claim has_time_of(result, calls[at])
+
+  if calls[at].leaves() is some(time) { return :at(time) }
+  earlier = calls[..at].last_where(call => call.leaves() is not none)
+  later = calls[at..].first_where(call => call.arrives() is not none)
+  :between(earlier?.leaves(), later?.arrives())
+}
+
+// An untimed call goes just after the time at which its trip was last seen.
+fn rank(when: When) -> Int {
+  match when {
+    :at(time) => 2 * time
+    :between(earlier, later) => 2 * (earlier else later else 0) + 1
+  }
+}

@@ -1,0 +1,39 @@
+import ./feed
+import ./samples { file_of, sample, stop_times_header }
+
+// Returns the visits to S2 on a day of January 2027. The trips A to C run from Monday to Friday.
+fn visits_on(day: Int, rows: [Text]) -> List<(Text, When)> {
+  var files = sample()
+  files[:trips] = file_of(["route_id,service_id,trip_id", "R,WK,A", "R,WK,B", "R,WK,C"])
+  files[:stop_times] = file_of([stop_times_header, rows.join("\n")])
+  loaded = feed.read(files)
+  date = Date.of(2027, 1, day) else panic("that's a day in January")
+  visits(loaded.trips, loaded.calendar, Set.of(["S2"]), date)
+    .map(visit => (copy loaded.trips[visit.trip].id, visit.when))
+}
+
+test "an after-midnight trip stays on its service date, after the late evening's" {
+  rows: List<Text> = ["A,1,S2,25:10:00,25:10:00", "B,1,S2,23:00:00,23:00:00", "C,1,S2,,5:00:00"]
+  expect visits_on(15, rows) == [("C", :at(18_000)), ("B", :at(82_800)), ("A", :at(90_600))]
+  expect visits_on(16, rows).is_empty()
+}
+
+test "a loop is listed each time that it calls, and ties keep the order of trips.txt" {
+  expect visits_on(4, ["B,1,S2,,0:00:10", "A,1,S2,0:00:01,0:00:10", "A,2,S1,,", "A,3,S2,0:00:30,"])
+    == [("A", :at(10)), ("B", :at(10)), ("A", :at(30))]
+}
+
+test "an untimed stop goes after its trip's previous time" {
+  expect visits_on(4, [
+    "A,1,S1,0:00:05,0:00:10",
+    "A,2,S3,,",
+    "A,3,S2,,",
+    "A,4,S1,0:00:40,0:00:50",
+    "B,1,S2,,0:00:10",
+    "C,1,S2,,0:00:11",
+  ]) == [("B", :at(10)), ("A", :between(10, 40)), ("C", :at(11))]
+}
+
+test "a trip with no times at all is still listed" {
+  expect visits_on(4, ["A,1,S2,,"]) == [("A", :between(none, none))]
+}

@@ -1,14 +1,18 @@
 // The command line. This is the only module that reads files or prints.
 import cli
 import io
+import time { Date }
+import ./calendar
 import ./feed { Feed, Files }
+import ./layout
 import ./problems { File }
 
-// Validates a GTFS Schedule feed.
+// Validates a GTFS Schedule feed, and prints its stops' timetables.
 data Options { command: Command }
 
 type Command =
   | check(folder: cli.File)  // report bad values and broken references
+  | departures(folder: cli.File, stop_id: Text, date: Text)  // list what leaves on a service date
 
 Options is cli.Cli { command as "COMMAND" }
 
@@ -27,9 +31,7 @@ fn read_files(folder: Path) -> Files {
   files
 }
 
-fn exit_code(feed: Feed) -> u8 {
-  if feed.problems.count(:error) > 0 { exit_feed_errors } else { 0 }
-}
+fn has_errors(feed: Feed) -> Bool { feed.problems.count(:error) > 0 }
 
 fn check(folder: Path) -> u8 {
   loaded = feed.read(read_files(folder))
@@ -38,12 +40,33 @@ fn check(folder: Path) -> u8 {
     add("{loaded.problems.summary()}\n")
   })
 
-  exit_code(loaded)
+  if has_errors(loaded) { exit_feed_errors } else { 0 }
+}
+
+fn departures(folder: Path, stop_id: Str, date_text: Str) -> u8 {
+  date = Date.parse(date_text)
+    else calendar.parse_date(date_text)
+    else return cli.report(
+      cli.invalid("gtfs", "DATE has to be a real date, as in 2027-01-15 or 20270115")
+    )
+
+  loaded = feed.read(read_files(folder))
+  for problem in loaded.problems.found {
+    if problem.severity is :error { io.print_error(problem.text()) }
+  }
+
+  text = layout.stop_timetable(loaded, stop_id, date)
+    else return io.report(exit_trouble, "gtfs: stops.txt has no stop_id {stop_id}")
+
+  io.with_stdout(add => add(text))
+  if not has_errors(loaded) { return 0 }
+  io.report(exit_feed_errors, "gtfs: the feed has errors, so this timetable may be wrong")
 }
 
 fn run(command: Command) -> u8 {
   match command {
     :check(folder) => check(folder.path())
+    :departures(folder, stop_id, date) => departures(folder.path(), stop_id, date)
   }
 }
 

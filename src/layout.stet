@@ -1,0 +1,90 @@
+// Lays out a stop's timetable as text.
+import printf
+import time { Date }
+import unicode
+import ./calendar { day_names }
+import ./feed { Feed }
+import ./service_time { format }
+import ./timetable { Visit, When }
+import ./trips { Pickup }
+
+// Returns none if the feed has no such stop.
+pub fn stop_timetable(feed: Feed, stop_id: Str, date: Date) -> Text? {
+  stop = try feed.stops.by_id.get(stop_id)
+  visits = timetable.visits(feed.trips, feed.calendar, Set.of([stop_id]), date)
+  day = day_names[date.weekday() - 1]
+  weekday = day.first_bytes(1).upper_ascii() + day.last_bytes(day.size - 1)
+  title = printf.replace_control_chars("{stop.name} ({stop_id}), service date {weekday} {date}")
+  if visits.is_empty() { return "{title}\n\n{why_empty(feed, date)}\n" }
+
+  var rows: List<List<Text>> = [["Time", "Route", "To", "Trip", "Notes"]]
+  for visit in visits { rows.push(row(feed, visit)) }
+  "{title}\n\n{unicode.format_table(rows, [])}\n{totals(feed, visits)}\n"
+}
+
+fn why_empty(feed: Feed, date: Date) -> Str {
+  if feed.trips.any(trip => feed.calendar.runs(trip.service_id, date)) { return "No departures." }
+  "No departures. None of the feed's trips runs on this date."
+}
+
+fn row(feed: Feed, visit: Visit) -> List<Text> {
+  trip = feed.trips[visit.trip]
+  [
+    if visit.when is :at(time) { format(time) } else { "untimed" },
+    feed.routes.names.get(trip.route_id) else trip.route_id,
+    destination(feed, visit),
+    trip.id,
+    notes(feed, visit).join("; "),
+  ]
+}
+
+fn destination(feed: Feed, visit: Visit) -> Text {
+  trip = feed.trips[visit.trip]
+  own_headsign = trip.calls[visit.call].headsign
+  if not own_headsign.is_empty() { return own_headsign }
+  if not trip.headsign.is_empty() { return trip.headsign }
+  last_id = trip.calls[trip.calls.size - 1].stop_id
+  feed.stops.by_id.get(last_id)?.name else last_id
+}
+
+fn notes(feed: Feed, visit: Visit) -> List<Text> {
+  call = feed.trips[visit.trip].calls[visit.call]
+  var found = List<Text>()
+  match visit.when {
+    :at(_) => if call.is_approximate { found.push("approximate") }
+    :between(earlier, later) => {
+      if earlier is some(time) { found.push("after {format(time)}") }
+      if later is some(time) { found.push("before {format(time)}") }
+    }
+  }
+
+  if ends_trip(feed, visit) {
+    found.push("ends here")
+  } else if pickup_note(call.pickup) is some(note) {
+    found.push(note)
+  }
+
+  found
+}
+
+table pickup_note(pickup: Pickup) -> Str? {
+  :regular      => none
+  :not_offered  => "no pickup"
+  :phone_agency => "phone for pickup"
+  :ask_driver   => "on request"
+}
+
+fn ends_trip(feed: Feed, visit: Visit) -> Bool {
+  visit.call == feed.trips[visit.trip].calls.size - 1
+}
+
+fn is_departure(feed: Feed, visit: Visit) -> Bool {
+  not ends_trip(feed, visit) and feed.trips[visit.trip].calls[visit.call].pickup is not :not_offered
+}
+
+fn totals(feed: Feed, visits: [Visit]) -> Text {
+  count = visits.count(visit => is_departure(feed, visit))
+  departures = count.with_noun("departure", "departures")
+  if count == visits.size { return departures }
+  "{departures}, and {(visits.size - count).with_noun("arrival", "arrivals")} with no pickup"
+}

@@ -2,7 +2,9 @@
 import printf
 import time { Date }
 import unicode
+import zone { Zone }
 import ./calendar { day_names }
+import ./clock
 import ./feed { Feed }
 import ./service_time { format }
 import ./timetable { Visit, When }
@@ -17,8 +19,10 @@ pub fn stop_timetable(feed: Feed, stop_id: Str, date: Date) -> Text? {
   title = printf.replace_control_chars("{stop.name} ({stop_id}), service date {weekday} {date}")
   if visits.is_empty() { return "{title}\n\n{why_empty(feed, date)}\n" }
 
-  var rows: List<List<Text>> = [["Time", "Route", "To", "Trip", "Notes"]]
-  for visit in visits { rows.push(row(feed, visit)) }
+  // A feed with no valid zone has had an error for that. UTC gives clock times with no changes.
+  local = feed.zone else Zone.new_utc()
+  var rows: List<List<Text>> = [["Time", "Clock", "Route", "To", "Trip", "Notes"]]
+  for visit in visits { rows.push(row(feed, local, date, visit)) }
   "{title}\n\n{unicode.format_table(rows, [])}\n{totals(feed, visits)}\n"
 }
 
@@ -27,10 +31,11 @@ fn why_empty(feed: Feed, date: Date) -> Str {
   "No departures. None of the feed's trips runs on this date."
 }
 
-fn row(feed: Feed, visit: Visit) -> List<Text> {
+fn row(feed: Feed, local: Zone, date: Date, visit: Visit) -> List<Text> {
   trip = feed.trips[visit.trip]
   [
     if visit.when is :at(time) { format(time) } else { "untimed" },
+    if visit.when is :at(time) { clock.text(local, date, time) } else { "" },
     feed.routes.names.get(trip.route_id) else trip.route_id,
     destination(feed, visit),
     trip.id,

@@ -27,12 +27,12 @@ test "every kind of line" {
   expect printed(files, "S2", "2027-01-15") == """
     Second (S2), service date Friday 2027-01-15
 
-    Time      Route  To      Trip  Notes
-    08:00:00  10     Loop    A     phone for pickup
-    untimed   10     Uptown  A     after 08:00:00; before 08:20:00; on request
-    08:20:00  10     Uptown  A     ends here
-    23:50:00  Q      Depot   C     no pickup
-    25:10:00  10     Third   B     approximate
+    Time      Clock            Route  To      Trip  Notes
+    08:00:00  08:00:00         10     Loop    A     phone for pickup
+    untimed                    10     Uptown  A     after 08:00:00; before 08:20:00; on request
+    08:20:00  08:20:00         10     Uptown  A     ends here
+    23:50:00  23:50:00         Q      Depot   C     no pickup
+    25:10:00  01:10:00 +1 day  10     Third   B     approximate
 
     3 departures, and 2 arrivals with no pickup
 

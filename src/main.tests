@@ -45,8 +45,8 @@ test "a reader that goes away ends the tool with 141" with scenarios {
 const sample_timetable = """
   First (S1), service date Friday 2027-01-15
 
-  Time      Route  To      Trip  Notes
-  08:00:00  10     Second  T
+  Time      Clock     Route  To      Trip  Notes
+  08:00:00  08:00:00  10     Second  T
 
   1 departure
 

@@ -1,0 +1,44 @@
+// What a clock shows at a service time. This is only for display, and nothing is ordered by it.
+import time { Date, TimeOfDay }
+import zone { Zone }
+import ./service_time { ServiceTime, format }
+
+const seconds_per_day = 24 * 3600
+
+data Reading { days_later: Int, second_of_day: Int }
+
+// Takes the seconds that the clock has counted since the service date's midnight.
+fn reading(seconds: Int) -> Reading {
+  claim 0 <= result.second_of_day < 24 * 3600
+  claim result.days_later * 24 * 3600 + result.second_of_day == seconds
+
+  Reading {
+    days_later: seconds.floor_div(seconds_per_day),
+    second_of_day: seconds.floor_mod(seconds_per_day),
+  }
+}
+
+// GTFS counts from 12 hours before noon, which isn't midnight on a day when the clocks change. So a
+// time on the other side of a change from noon is moved by it, and shown with its zone's letters.
+pub fn text(local: Zone, date: Date, time: ServiceTime) -> Text {
+  noon = noon_on(local, date)
+  offset = local.offset_at(noon - 12h + Duration.from_seconds(time))
+  shift = offset.seconds - local.offset_at(noon).seconds
+  shown = reading(time + shift)
+
+  var words = format(shown.second_of_day)
+  if shift != 0 { words.add(" {offset.name}") }
+  if shown.days_later != 0 {
+    sign = if shown.days_later > 0 { "+" } else { "-" }
+    words.add(" {sign}{shown.days_later.abs().with_noun("day", "days")}")
+  }
+
+  words
+}
+
+fn noon_on(local: Zone, date: Date) -> Moment {
+  twelve = TimeOfDay { hour: 12, minute: 0, second: 0, ms: 0 }
+  match local.to_moment(zone.LocalTime { date, time: twelve }) {
+    :unique(moment) | :ambiguous(moment, _) | :skipped(_, moment) => moment
+  }
+}

@@ -10,10 +10,14 @@ import ./service_time { format }
 import ./timetable { Visit, When }
 import ./trips { Pickup }
 
-// Returns none if the feed has no such stop.
+const stop_column = 2
+
+// Returns none if the feed has no such stop. A station's timetable covers all of its platforms.
 pub fn stop_timetable(feed: Feed, stop_id: Str, date: Date) -> Text? {
   stop = try feed.stops.by_id.get(stop_id)
-  visits = timetable.visits(feed.trips, feed.calendar, Set.of([stop_id]), date)
+  is_station = stop.kind == :station
+  stop_ids = if is_station { feed.stops.with_children(stop_id) } else { Set.of([copy stop_id]) }
+  visits = timetable.visits(feed.trips, feed.calendar, stop_ids, date)
   day = day_names[date.weekday() - 1]
   weekday = day.first_bytes(1).upper_ascii() + day.last_bytes(day.size - 1)
   title = printf.replace_control_chars("{stop.name} ({stop_id}), service date {weekday} {date}")
@@ -21,8 +25,12 @@ pub fn stop_timetable(feed: Feed, stop_id: Str, date: Date) -> Text? {
 
   // A feed with no valid zone has had an error for that. UTC gives clock times with no changes.
   local = feed.zone else Zone.new_utc()
-  var rows: List<List<Text>> = [["Time", "Clock", "Route", "To", "Trip", "Notes"]]
+  var rows: List<List<Text>> = [["Time", "Clock", "Stop", "Route", "To", "Trip", "Notes"]]
   for visit in visits { rows.push(row(feed, local, date, visit)) }
+  if not is_station {
+    for edit cells in rows { _ = cells.remove(stop_column) }
+  }
+
   "{title}\n\n{unicode.format_table(rows, [])}\n{totals(feed, visits)}\n"
 }
 
@@ -36,6 +44,7 @@ fn row(feed: Feed, local: Zone, date: Date, visit: Visit) -> List<Text> {
   [
     if visit.when is :at(time) { format(time) } else { "untimed" },
     if visit.when is :at(time) { clock.text(local, date, time) } else { "" },
+    trip.calls[visit.call].stop_id,
     feed.routes.names.get(trip.route_id) else trip.route_id,
     destination(feed, visit),
     trip.id,

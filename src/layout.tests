@@ -51,3 +51,30 @@ test "names can't send codes to the terminal" {
   files[:stops] = file_of(["stop_id,stop_name", "S1,a\u{1b}[2J", "S2,b\u{1b}[2J"])
   expect not printed(files, "S1", "2027-01-15").contains("\u{1b}")
 }
+
+test "a station lists the departures from all of its platforms" {
+  var files = sample()
+  files[:stops] = file_of([
+    "stop_id,stop_name,stop_lat,stop_lon,location_type,parent_station",
+    "HUB,Hub,0,0,1,",
+    "S1,North,0,0,0,HUB",
+    "S2,South,0,0,0,HUB",
+    "S3,Airport,0,0,0,",
+  ])
+  files[:stop_times] = file_of([
+    stop_times_header,
+    "T,1,S2,08:00:00,08:00:00",
+    "T,2,S1,08:02:00,08:02:00",
+    "T,3,S3,08:30:00,08:30:00",
+  ])
+  expect printed(files, "HUB", "2027-01-15") == """
+    Hub (HUB), service date Friday 2027-01-15
+
+    Time      Clock     Stop  Route  To       Trip  Notes
+    08:00:00  08:00:00  S2    10     Airport  T
+    08:02:00  08:02:00  S1    10     Airport  T
+
+    2 departures
+
+    """
+}

@@ -83,3 +83,14 @@ fn Stops.parent_problem(self, child: Stop) -> Text? {
   if actual == expected { return none }
   "parent_station \"{parent_id}\" is {actual.noun}, but has to be {expected.noun}"
 }
+
+// Returns the ID with those of the places directly inside it, such as a station's platforms.
+pub fn Stops.with_children(self, stop_id: Str) -> Set<Text> {
+  var found = Set<Text>()
+  found.add(stop_id)
+  for id, stop in @by_id {
+    if stop.parent_id == stop_id { found.add(id) }
+  }
+
+  found
+}

@@ -5,9 +5,11 @@ import time { Date }
 import ./calendar
 import ./feed { Feed, Files }
 import ./layout
+import ./left_out
 import ./problems { File }
 
 // Validates a GTFS Schedule feed, and prints its stops' timetables.
+// Fares, shapes, transfers, frequency-based trips and live updates are left out.
 data Options { command: Command }
 
 type Command =
@@ -19,8 +21,7 @@ Options is cli.Cli { command as "COMMAND" }
 const exit_feed_errors: u8 = 1
 const exit_trouble: u8 = 2
 
-fn read_files(folder: Path) -> Files {
-  names = io.list_names(folder)
+fn read_files(folder: Path, names: [Text]) -> Files {
   var files = Files()
   for file in File.all {
     if names.any(name => name == file.file_name) {
@@ -34,9 +35,11 @@ fn read_files(folder: Path) -> Files {
 fn has_errors(feed: Feed) -> Bool { feed.problems.count(:error) > 0 }
 
 fn check(folder: Path) -> u8 {
-  loaded = feed.read(read_files(folder))
+  names = io.list_names(folder)
+  loaded = feed.read(read_files(folder, names))
   io.with_stdout(add => {
     for problem in loaded.problems.found { add("{problem.text()}\n") }
+    if left_out.unread_files_note(names) is some(note) { add("{note}\n") }
     add("{loaded.problems.summary()}\n")
   })
 
@@ -50,7 +53,8 @@ fn departures(folder: Path, stop_id: Str, date_text: Str) -> u8 {
       cli.invalid("gtfs", "DATE has to be a real date, as in 2027-01-15 or 20270115")
     )
 
-  loaded = feed.read(read_files(folder))
+  names = io.list_names(folder)
+  loaded = feed.read(read_files(folder, names))
   for problem in loaded.problems.found {
     if problem.severity is :error { io.print_error(problem.text()) }
   }
@@ -59,6 +63,7 @@ fn departures(folder: Path, stop_id: Str, date_text: Str) -> u8 {
     else return io.report(exit_trouble, "gtfs: stops.txt has no stop_id {stop_id}")
 
   io.with_stdout(add => add(text))
+  if left_out.frequencies_note(names) is some(note) { io.print_error(note) }
   if not has_errors(loaded) { return 0 }
   io.report(exit_feed_errors, "gtfs: the feed has errors, so this timetable may be wrong")
 }

@@ -85,3 +85,17 @@ test "both commands report a backward time, whatever the stop and the date" with
     expect run_command("departures feed S9 2027-01-15").stderr.starts_with(report)
   })
 }
+
+test "files that are left out get a note, which isn't an error" with scenarios {
+  with_tool(() => {
+    for name in ["shapes.txt", "frequencies.txt", "map.png"] { write_file("feed/{name}", "?") }
+    expect run_command("check feed") == CommandResult {
+      stdout: "note: not checked: frequencies.txt, shapes.txt\n0 errors, 0 warnings\n",
+    }
+
+    outcome = run_command("departures feed S1 2027-01-15")
+    expect outcome.exit_code == 0 and outcome.stdout == sample_timetable
+    expect outcome.stderr.starts_with("note: frequencies.txt isn't read")
+    expect run_command("--help").stdout.contains("live updates are left out")
+  })
+}

@@ -1,0 +1,157 @@
+// Compares whole feeds with a model that's written from the spec, and shares no code with the
+// program.
+import tasks
+import time { Date }
+import ./feed { Files }
+import ./layout
+import ./problems { File }
+import ./samples { calendar_header, file_of, sample, stop_times_header }
+
+// The ranges are small, so that rows often share a service, a day, a stop or a time.
+type Day = Int where 1 <= it <= 10  // in February 2027, which starts on a Monday
+type Pick = Int where 0 <= it <= 2
+type Hour = Int where 21 <= it <= 26
+type Few<T> = List<T> where it.size <= 30
+
+data Pattern { days: [Bool; 7], first: Day, last: Day }
+data Change { service: Pick, day: Day, is_added: Bool }
+data Row { trip: Pick, sequence: Day, stop: Pick, arrival: Hour?, departure: Hour? }
+
+// Trip n has the service `services[n]`.
+data World { patterns: [Pattern?; 3], changes: Few<Change>, services: [Pick; 3], rows: Few<Row> }
+
+fn gtfs_date(day: Int) -> Text { "202702{day.zero_pad(2)}" }
+
+fn gtfs_time(hour: Hour?) -> Text {
+  if hour is some(given) { "{given}:10:00" } else { "" }
+}
+
+fn World.files(self) -> Files {
+  var weeks: List<Text> = [calendar_header]
+  for service, entry in @patterns {
+    pattern = entry else continue
+    days = pattern.days.map(runs => if runs { "1" } else { "0" }).join(",")
+    weeks.push("V{service},{days},{gtfs_date(pattern.first)},{gtfs_date(pattern.last)}")
+  }
+
+  var dates: List<Text> = ["service_id,date,exception_type"]
+  for change in @changes {
+    dates.push("V{change.service},{gtfs_date(change.day)},{if change.is_added { 1 } else { 2 }}")
+  }
+
+  var trips: List<Text> = ["route_id,service_id,trip_id"]
+  for trip, service in @services { trips.push("R,V{service},T{trip}") }
+
+  var calls: List<Text> = [stop_times_header]
+  for row in @rows {
+    times = "{gtfs_time(row.arrival)},{gtfs_time(row.departure)}"
+    calls.push("T{row.trip},{row.sequence},S{row.stop + 1},{times}")
+  }
+
+  var files = sample()
+  files[:calendar] = file_of(weeks)
+  files[:calendar_dates] = file_of(dates)
+  files[:trips] = file_of(trips)
+  files[:stop_times] = file_of(calls)
+  files
+}
+
+fn World.runs(self, trip: Pick, day: Day) -> Bool {
+  service = @services[trip]
+  for change in @changes {
+    if change.service == service and change.day == day { return change.is_added }
+  }
+
+  @patterns[service] is some(pattern)
+    and pattern.first <= day <= pattern.last
+    and pattern.days[(day - 1) % 7]
+}
+
+// Each line's trip, with its time and clock time unless it's untimed.
+fn World.expected_lines(self, day: Day, is_timed: Bool) -> List<Text> {
+  var lines = List<(Int, Int, Text)>()
+  for row in @rows {
+    if row.stop != 0 or not @runs(row.trip, day) { continue }
+    if (row.departure else row.arrival) is some(hour) {
+      clock = if hour < 24 { "{hour}:10:00" } else { "0{hour - 24}:10:00 +1 day" }
+      if is_timed {
+        lines.push((hour, row.trip, "{hour}:10:00 {clock} T{row.trip}"))
+      }
+    } else if not is_timed {
+      lines.push((0, row.trip, "untimed T{row.trip}"))
+    }
+  }
+
+  lines.sorted().map(line => line.2)
+}
+
+// Drops the route, the destination and the notes from each line of the table.
+fn printed_lines(page: Str) -> List<Text> {
+  page.lines().filter_map(line => {
+    words = line.words().list()
+    route = try words.find_where(word => word == "10")
+    if words.size < route + 3 or words[0] == "10" { return none }
+    "{words[..route].join(" ")} {words[route + 2]}"
+  })
+}
+
+test "the printed timetable matches the model" (world: World, day: Day) {
+  date = Date.of(2027, 2, day) else panic("that's a day in February")
+  page = layout.stop_timetable(feed.read(world.files()), "S1", date) else panic("S1 is a stop")
+  lines = printed_lines(page)
+  expect lines.filter(line => not line.starts_with("untimed")) == world.expected_lines(day, true)
+  expect lines.filter(line => line.starts_with("untimed")).sorted()
+    == world.expected_lines(day, false)
+}
+
+test "each step back in time is reported on its own line" (world: World) {
+  var expected = List<Int?>()
+  for trip in 0..3 {
+    var last_hour = 0
+    for sequence in 1..=10 {
+      for at, row in world.rows {
+        if row.trip != trip or row.sequence != sequence { continue }
+        for entry in [row.arrival, row.departure] {
+          hour = entry else continue
+          if hour < last_hour { expected.push(at + 2) }
+          last_hour = hour
+        }
+      }
+    }
+  }
+
+  reported = feed.read(world.files()).problems.found
+    .filter(problem => problem.message.contains("backward") and problem.severity is :error)
+  expect reported.map(problem => problem.line) == expected.sorted_by(line => line else 0)
+}
+
+table Damage      | bytes: List<u8> {
+  erased          | []
+  quote           | ['"']
+  comma           | [',']
+  line_feed       | ['\n']
+  carriage_return | ['\r']
+  nine            | ['9']
+  not_utf8        | [0xff]
+}
+
+test "a damaged feed is read to its end, and each problem has a real line" (
+  edits: Few<(File, u8, Damage)>,
+) {
+  var files = sample()
+  for (file, position, damage) in edits {
+    contents = copy files[file]
+    at = Int(position) % contents.size
+    files[file] = concat([contents[..at], damage.bytes, contents[at + 1..]])
+  }
+
+  found = tasks.isolated(limits: tasks.Limits { cpu: :total(5s), memory: 1 << 28 }, () => {
+    loaded = feed.read(files)
+    _ = layout.stop_timetable(loaded, "S1", Date { year: 2027, month: 1, day: 15 })
+    copy loaded.problems.found
+  })
+
+  for problem in found {
+    if problem.line is some(line) { expect 1 <= line <= files[problem.file].split('\n').count() }
+  }
+}

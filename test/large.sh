@@ -1,0 +1,35 @@
+#!/bin/sh
+# Runs the built program, $PROGRAM, on a city's worth of stop times. It runs in an empty folder.
+set -eu
+
+trips=${TRIPS:-50000}
+mkdir feed
+cd feed
+printf 'agency_name,agency_url,agency_timezone\nMetro,https://metro.example,UTC\n' > agency.txt
+printf 'route_id,route_short_name,route_type\nR,1,3\n' > routes.txt
+printf 'service_id,date,exception_type\nV0,20270115,1\nV1,20270116,1\n' > calendar_dates.txt
+
+# Each trip has 40 stops, and starts at stop-0. The rows are written a stop at a time, last first.
+awk -v trips="$trips" 'BEGIN {
+  print "stop_id,stop_name,stop_lat,stop_lon" > "stops.txt"
+  for (s = 0; s < 10000; s++) print "stop-" s ",Stop " s ",1,1" > "stops.txt"
+  print "route_id,service_id,trip_id" > "trips.txt"
+  for (t = 0; t < trips; t++) print "R,V" t % 2 ",trip-" t > "trips.txt"
+  print "trip_id,arrival_time,departure_time,stop_id,stop_sequence" > "stop_times.txt"
+  for (n = 39; n >= 0; n--) for (t = 0; t < trips; t++) {
+    time = sprintf("%02d:%02d:%02d", 4 + t % 23, n, t % 60)
+    print "trip-" t "," time "," time ",stop-" (n ? 1 + (t + n) % 9999 : 0) "," n > "stop_times.txt"
+  }
+}'
+cd ..
+
+"$PROGRAM" departures feed stop-0 2027-01-15 > out
+test "$(tail -n 1 out | tr -d ,)" = "$((trips / 2)) departures"
+grep '^[0-9][0-9]:' out | cut -c 1-8 | sort -c
+
+echo 'trip-0,03:00:00,03:00:00,stop-1,40' >> feed/stop_times.txt
+code=0
+"$PROGRAM" check feed > out || code=$?
+test "$code" = 1
+grep -q "^stop_times.txt:$((trips * 40 + 2)): error: time runs backward" out
+test "$(tail -n 1 out)" = '1 error, 0 warnings'

@@ -83,6 +83,7 @@ fn Sheet.advance(edit self) -> csv.LineResult {
 
     match step {
       :need_input => continue
+      :row if @reader.row is [only] and only.is_blank() => continue
       :row => @cells = @reader.row
       :invalid(_) => @cells = split_at_commas(@reader.raw_lines())
     }

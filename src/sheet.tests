@@ -68,3 +68,5 @@ test "a bad value is reported with what was expected" {
   expect sheet.optional("c", "a number", text => text.to_int()) is none
   expect sheet.problems.found.map(problem => problem.message) == ["b \"x\" isn't a number"]
 }
+
+test "a line of spaces is blank" { expect read_all(" \na,b\n \t\n1,2\n  ") == ["4 1|2"] }

@@ -18,3 +18,25 @@
 5. A bad value or a broken reference is reported with its file and its true line, and doesn't hide
    the problems in other rows.
 6. I never get a timetable from a feed with errors without being told so.
+
+## Other rules
+- Where an ID, a column, or a service's exception for one date is repeated, that's an error, and the
+  first counts. Stop times that share a stop_sequence are an error too, and keep their file order.
+- A row with bad quoting, bad UTF-8, a line break in a value or the wrong number of values is an
+  error, and is still read as well as it can be.
+- A bad time counts as no time, and a bad weekday flag as 0. A weekly pattern with a bad date, a bad
+  exception, and a stop time with no trip_id or no usable stop_sequence are left out. All are errors.
+- A missing file or ID column is one error, and the references to it aren't reported as well.
+- Each step back in time is one error, on the line of the time that comes later in the trip. Equal
+  times are fine.
+- Hours have one to three digits. A trip's first and last stops need a time.
+- These are the only warnings, and only `check` prints them: spaces around values (which are
+  dropped), a stop time with just one of its two times, a trip with fewer than two stop times, and a
+  date removed from a service that has no weekly pattern.
+- Route types 100 to 1799, the extended ones, are accepted. Columns that the program doesn't know are
+  ignored, and `check` names the .txt files that it didn't read.
+- Departures at the same time keep the order of trips.txt.
+- "To" is the stop's headsign, or else the trip's, or else the name of the trip's last stop.
+- A clock time on the other side of a clock change from the service date's noon has its zone's
+  letters, as in `01:10:00 EST +1 day`. stop_timezone is checked, but doesn't change what's shown.
+- A file that's a link to somewhere outside the feed's folder is refused.

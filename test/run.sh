@@ -18,6 +18,26 @@ expect_text() {
   grep -qF -- "$2" "$1" || { echo "expected '$2' in $1, but got: $(cat "$1")"; exit 1; }
 }
 
+cp -R "$(dirname "$0")/../examples/night-owl" feed
+expect_exit 0 "$PROGRAM" check feed
+expect_text out '0 errors, 0 warnings'
+
+expect_exit 0 "$PROGRAM" departures feed MARKET 2027-01-15
+expect_text out '25:10:00  01:10:00 +1 day  N1'
+expect_text out '4 departures'
+
+expect_exit 0 "$PROGRAM" departures feed MARKET 2027-01-16
+expect_text out 'No departures'
+
+expect_exit 0 "$PROGRAM" departures feed CENTRAL 2027-01-18
+expect_text out holiday
+expect_text out '1 departure'
+
+sed 's/25:10:00/01:10:00/g' feed/stop_times.txt > wrapped
+mv wrapped feed/stop_times.txt
+expect_exit 1 "$PROGRAM" check feed
+expect_text out 'stop_times.txt:3: error: time runs backward: arrival_time 01:10:00 is before departure_time 25:00:00 on line 2'
+
 mkdir empty
 expect_exit 1 "$PROGRAM" check empty
 expect_text out 'stops.txt: error: the file is missing'

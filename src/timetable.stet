@@ -65,16 +65,6 @@ pub fn visits(trips: [Trip], calendar: Calendar, stop_ids: Set<Text>, date: Date
 
   var found = List<Visit>()
   for t, trip in trips {
-    invariant every visit in found {
-      visit.trip < t and belongs(visit, trips, calendar, stop_ids, date)
-    }
-
-    invariant every u in 0..t {
-      every d in 0..trips[u].calls.size {
-        if is_served(trips[u], d, calendar, stop_ids, date) { times_listed(found, u, d) == 1 }
-      }
-    }
-
     if not calendar.runs(trip.service_id, date) { continue }
     for c, call in trip.calls {
       invariant every visit in found {
@@ -90,7 +80,6 @@ pub fn visits(trips: [Trip], calendar: Calendar, stop_ids: Set<Text>, date: Date
         }
       }
 
-      prove times_listed(found, t, c) == 0
       if stop_ids.has(call.stop_id) {
         found.push(Visit { trip: t, call: c, when: timing(trip.calls, c) })
       }

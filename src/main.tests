@@ -1,6 +1,7 @@
 // These tests run the real main on a simulated machine.
 import server/scenarios { CommandResult, run_command, start_command, write_file }
-import ./samples { sample, stop_times_header }
+import ./problems { File }
+import ./samples { file_of, sample, sample_lines, stop_times_header }
 
 // Runs a test's commands on a machine that has the sample feed in the folder `feed`.
 fn with_tool(scene: fn()) {
@@ -52,6 +53,8 @@ const sample_timetable = """
 
   """
 
+const caution = "gtfs: the feed has errors, so this timetable may be wrong\n"
+
 test "a timetable's date can be written either way" with scenarios {
   with_tool(() => {
     expect run_command("departures feed S1 2027-01-15")
@@ -76,7 +79,7 @@ test "both commands report a backward time, whatever the stop and the date" with
     write_file("feed/stop_times.txt", "{stop_times_header}\n{rows}")
     report = "stop_times.txt:3: error: time runs backward: "
       + "arrival_time 07:00:00 is before departure_time 08:00:00 on line 2\n"
-    stderr = "{report}gtfs: the feed has errors, so this timetable may be wrong\n"
+    stderr = report + caution
     expect run_command("check feed")
       == CommandResult { exit_code: 1, stdout: "{report}1 error, 0 warnings\n" }
     expect run_command("departures feed S1 2027-01-15")
@@ -97,5 +100,82 @@ test "files that are left out get a note, which isn't an error" with scenarios {
     expect outcome.exit_code == 0 and outcome.stdout == sample_timetable
     expect outcome.stderr.starts_with("note: frequencies.txt isn't read")
     expect run_command("--help").stdout.contains("live updates are left out")
+  })
+}
+
+fn add_row(file: File, row: Str) {
+  write_file("feed/{file.file_name}", file_of(sample_lines(file) + [copy row]))
+}
+
+// A row that gives the sample feed one error, and leaves its timetable as it is.
+table faulty_row(file: File) -> (Str, Str) {
+  :agency         => ("B,,https://bus.example,America/New_York", "agency_name is missing")
+  :stops          => ("S4,,0,0", "stop_name is missing")
+  :routes         => ("Q,20,", "route_type is missing")
+  :calendar       => ("X,1,1,1,1,1,1,,20270101,20271231", "sunday is missing")
+  :calendar_dates => ("WK,,1", "date is missing")
+  :trips          => ("R,WK,", "trip_id is missing")
+  :stop_times     => ("T,,S3,09:00:00,09:00:00", "stop_sequence is missing")
+}
+
+test "both commands print an error in any file, and exit with 1" with scenarios {
+  file = each(File.all)
+  with_tool(() => {
+    // With a second agency, the route has to name its own.
+    if file is :agency {
+      write_file("feed/routes.txt", "route_id,route_short_name,route_type,agency_id\nR,10,3,A")
+    }
+
+    (row, message) = faulty_row(file)
+    add_row(file, row)
+    report = "{file.file_name}:{sample_lines(file).size + 1}: error: {message}\n"
+    expect run_command("check feed")
+      == CommandResult { exit_code: 1, stdout: "{report}1 error, 0 warnings\n" }
+    expect run_command("departures feed S1 2027-01-15")
+      == CommandResult { exit_code: 1, stdout: sample_timetable, stderr: report + caution }
+  })
+}
+
+test "a timetable comes with every error, even one that has no line, and no warning"
+    with scenarios {
+  with_tool(() => {
+    write_file("feed/agency.txt", "")
+    add_row(:stops, "S4,,,0")
+    add_row(:trips, "R,WK,U")
+    errors = """
+      agency.txt: error: the file is empty
+      stops.txt:5: error: stop_name is missing
+      stops.txt:5: error: stop_lat is missing
+
+      """
+    expect run_command("departures feed S1 2027-01-15")
+      == CommandResult { exit_code: 1, stdout: sample_timetable, stderr: errors + caution }
+  })
+}
+
+test "warnings alone exit with 0, and only check prints them" with scenarios {
+  with_tool(() => {
+    add_row(:stops, "S4, Fourth,0,0")
+    add_row(:calendar_dates, "X,20270115,2")
+    add_row(:trips, "R,WK,U")
+    add_row(:stop_times, "U,1,S3,09:00:00,")
+    stdout = """
+      stops.txt:5: warning: spaces around values are ignored, here and in the rest of the file
+      calendar_dates.txt:3: warning: service_id "X" has no weekly pattern to remove 2027-01-15 from
+      trips.txt:3: warning: trip_id "U" has fewer than two stop times
+      stop_times.txt:4: warning: only one of arrival_time and departure_time is given, so it stands for both
+      0 errors, 4 warnings
+
+      """
+    expect run_command("check feed") == CommandResult { stdout }
+    expect run_command("departures feed S1 2027-01-15")
+      == CommandResult { stdout: sample_timetable }
+  })
+}
+
+test "a wrong command line exits with 2" with scenarios {
+  with_tool(() => {
+    outcome = run_command(each("", "check", "departures feed S1", "arrivals feed"))
+    expect outcome.exit_code == 2 and outcome.stdout.is_empty() and not outcome.stderr.is_empty()
   })
 }

@@ -46,6 +46,20 @@ test "where rows conflict, the first counts" {
   expect january(patterns, ["X,20270104,2", "X,20270104,1"]) == [11]
 }
 
+test "a pattern may last a single day, but can't end the day before it starts" {
+  expect problems_with(:calendar, [calendar_header, "WK,1,1,1,1,1,0,0,20270105,20270105"])
+    .is_empty()
+  expect problems_with(:calendar, [calendar_header, "WK,1,1,1,1,1,0,0,20270101,20261231"])
+    == ["calendar.txt:2: error: end_date is before start_date"]
+}
+
+test "a bad flag counts as 0, and a bad pattern or exception is left out" {
+  expect january(["X,2,,yes,1,0,0,0,20270104,20270110"], []) == [7]
+  expect january(["X,1,1,1,1,1,1,1,{each("20270100,20270131", "20270101,")}"], ["X,20270109,1"])
+    == [9]
+  expect january([], ["X,20270104,3", "X,20270104,1", "X,20270105,", "X,2027016,1"]) == [4]
+}
+
 test "bad patterns" {
   expect problems_with(:calendar, [
     calendar_header,

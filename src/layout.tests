@@ -6,6 +6,13 @@ fn printed(files: Files, stop_id: Str, date: Str) -> Text {
   stop_timetable(feed.read(files), stop_id, day) else panic("that's a stop")
 }
 
+fn times_at(files: Files, stop_id: Str) -> List<Text> {
+  printed(files, stop_id, "2027-01-15")
+    .lines()
+    .filter(line => line.has(':'))
+    .map(line => copy line.first_bytes(8))
+}
+
 test "every kind of line" {
   var files = sample()
   files[:trips] = file_of([
@@ -75,6 +82,72 @@ test "a station lists the departures from all of its platforms" {
     08:02:00  08:02:00  S1    10     Airport  T
 
     2 departures
+
+    """
+}
+
+fn in_zone(name: Str) -> Files {
+  var files = sample()
+  files[:agency] =
+    file_of(["agency_name,agency_url,agency_timezone", "Metro,https://metro.example,{name}"])
+  files[:stops] = file_of(["stop_id,stop_name,stop_timezone", "S1,First,Asia/Tokyo", "S2,Second,"])
+  files[:calendar_dates] =
+    file_of(["service_id,date,exception_type", "WK,20270313,1", "WK,20270327,1", "WK,20271106,1"])
+  files[:stop_times] = file_of([stop_times_header, "T,1,S1,,26:30:00", "T,2,S2,,27:00:00"])
+  files
+}
+
+test "clock times follow the clock changes of the agency's zone, and not the stop's" {
+  (name, date, shown): (Str, Str, Str) = each(
+    ("America/New_York", "2027-03-13", "03:30:00 EDT +1 day"),
+    ("America/New_York", "2027-03-27", "02:30:00 +1 day"),
+    ("America/New_York", "2027-11-06", "01:30:00 EST +1 day"),
+    ("Europe/Paris", "2027-03-13", "02:30:00 +1 day"),
+    ("Europe/Paris", "2027-03-27", "03:30:00 CEST +1 day"),
+    ("Mars/Olympus", "2027-03-13", "02:30:00 +1 day"),
+  )
+  expect printed(in_zone(name), "S1", date).lines()[3] == "26:30:00  {shown}  10     Second  T"
+}
+
+test "a station's timetable has no other station's trips, and a platform's has only its own" {
+  var files = sample()
+  files[:stops] = file_of([
+    "stop_id,stop_name,location_type,parent_station",
+    "S1,Hub North,0,HUB",
+    "S2,Port East,0,PORT",
+    "S3,Port West,0,PORT",
+    "HUB,Hub,1,",
+    "PORT,Port,1,",
+    "DEPOT,Depot,1,",
+  ])
+  files[:stop_times] =
+    file_of([stop_times_header, "T,1,S1,,08:00:00", "T,2,S2,,08:10:00", "T,3,S3,,08:20:00"])
+  expect times_at(files, "HUB") == ["08:00:00"]
+  expect times_at(files, "PORT") == ["08:10:00", "08:20:00"]
+  expect times_at(files, "S2") == ["08:10:00"]
+  expect times_at(files, "DEPOT").is_empty()
+}
+
+test "where a stop, a route or a trip is repeated, its first row counts" {
+  var files = sample()
+  files[:stops] = file_of([
+    "stop_id,stop_name,location_type,parent_station",
+    "HUB,Hub,1,",
+    "S1,First,0,HUB",
+    "S2,Second,0,",
+    "HUB,Hub Again,0,",
+    "S1,First Again,0,",
+    "S2,Second Again,0,HUB",
+  ])
+  files[:routes] = file_of(["route_id,route_short_name,route_type", "R,10,3", "R,20,3", "Q,30,3"])
+  files[:trips] = file_of(["route_id,service_id,trip_id,trip_headsign", "R,WK,T,", "Q,WK,T,Away"])
+  expect printed(files, "HUB", "2027-01-15") == """
+    Hub (HUB), service date Friday 2027-01-15
+
+    Time      Clock     Stop  Route  To      Trip  Notes
+    08:00:00  08:00:00  S1    10     Second  T
+
+    1 departure
 
     """
 }

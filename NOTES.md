@@ -23,7 +23,8 @@
 - Where an ID, a column, or a service's exception for one date is repeated, that's an error, and the
   first counts. Stop times that share a stop_sequence are an error too, and keep their file order.
 - A row with bad quoting, bad UTF-8, a line break in a value or the wrong number of values is an
-  error, and is still read as well as it can be.
+  error, and is still read as well as it can be. A quoted value never runs on into a line that has
+  enough commas to be a row, so that line is checked as one.
 - A bad time counts as no time, and a bad weekday flag as 0. A weekly pattern with a bad date, a bad
   exception, and a stop time with no trip_id or no usable stop_sequence are left out. All are errors.
 - A missing file or ID column is one error, and the references to it aren't reported as well.

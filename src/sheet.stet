@@ -62,7 +62,7 @@ pub fn Sheet.next(edit self) -> Bool {
     }
   }
 
-  // GTFS forbids these, and a pair of stray quotes would otherwise hide the rows between them.
+  // CSV allows these, but GTFS doesn't.
   if @cells.any(cell => cell.has('\n')) { @error("a quoted value runs over more than one line") }
   @warn_of_spaces()
   true
@@ -73,17 +73,17 @@ fn Sheet.advance(edit self) -> csv.LineResult {
   loop {
     step = if @reader.reread_next() is some(again) {
       again
+    } else if @reader.is_mid_row() and not @can_continue_value() {
+      @reader.end()
     } else if not @rest.is_empty() {
       @read_line()
-    } else if @reader.is_mid_row() {
-      @reader.end()
     } else {
       return :need_input
     }
 
     match step {
       :need_input => continue
-      :row if @reader.row is [only] and only.is_blank() => continue
+      :row if @reader.row is [only] and only.is_blank() and not only.has('\n') => continue
       :row => @cells = @reader.row
       :invalid(_) => @cells = split_at_commas(@reader.raw_lines())
     }
@@ -91,6 +91,12 @@ fn Sheet.advance(edit self) -> csv.LineResult {
     @line = @reader.line
     return step
   }
+}
+
+// A quoted value may only run on into a line that has too few commas to be a row of its own.
+// Otherwise a pair of stray quotes would hide the rows between them.
+fn Sheet.can_continue_value(self) -> Bool {
+  not @rest.is_empty() and @rest.cut('\n').0.count(byte => byte == ',') + 1 < @columns.size
 }
 
 fn Sheet.read_line(edit self) -> csv.LineResult {

@@ -33,6 +33,22 @@ test "a quote that's never closed hides no rows" {
   expect read_all("a,b\n1,\"x\n2,\"y\"\n3,z\n")[..3] == ["2 1|x", "3 2|y", "4 3|z"]
 }
 
+test "a pair of stray quotes hides no rows" {
+  expect read_all("a,b\n1,\"x\n\n,y\n3,z\"\n") == [
+    "2 1|x",
+    "4 |y",
+    "5 3|z",
+    "stops.txt:2: error: the row isn't valid CSV: a quote isn't closed",
+    "stops.txt:4: error: a is missing",
+    "stops.txt:5: error: the row isn't valid CSV: an unquoted cell contains a quote",
+  ]
+}
+
+test "a quoted line break isn't a blank line" {
+  expect read_all("a,b\n\"\n\"\n")
+    .has("stops.txt:2: error: a quoted value runs over more than one line")
+}
+
 test "a damaged row is reported, and still read" {
   expect read_all(concat(["a,b\n1\n2,x,y\n3,caf", [0xe9], "\n"])) == [
     "2 1|",

@@ -25,6 +25,8 @@
 - A row with bad quoting, bad UTF-8, a line break in a value or the wrong number of values is an
   error, and is still read as well as it can be. A quoted value never runs on into a line that has
   enough commas to be a row, so that line is checked as one.
+- A header that isn't valid CSV is an error. Its file's rows are still read if the required columns
+  can be made out. Lines end in LF or CR LF.
 - A bad time counts as no time, and a bad weekday flag as 0. A weekly pattern with a bad date, a bad
   exception, and a stop time with no trip_id or no usable stop_sequence are left out. All are errors.
 - A missing file or ID column is one error, and the references to it aren't reported as well.

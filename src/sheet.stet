@@ -25,11 +25,21 @@ pub fn Sheet.open(file: File, contents: [u8]?, required_columns: [Str]) -> Sheet
   if contents is none { return sheet }
   match sheet.advance() {
     :row => sheet.use_header(required_columns)
-    :invalid(reason) => sheet.error("the header isn't valid CSV: {reason.message()}")
+    :invalid(reason) => {
+      sheet.error("the header isn't valid CSV: {reason.message()}")
+      if sheet.is_legible_header(required_columns) { sheet.use_header(required_columns) }
+    }
     :need_input => sheet.problems.error(file, none, "the file is empty")
   }
 
   sheet
+}
+
+// A stray quote in a header mustn't hide the file's rows. But if lines end in CR alone, the header
+// is the whole file, and its cells aren't columns.
+fn Sheet.is_legible_header(self, required_columns: [Str]) -> Bool {
+  required_columns.all(column => @cells.any(cell => cell == column))
+    and not @cells.any(cell => cell.has('\r'))
 }
 
 fn Sheet.use_header(edit self, required_columns: [Str]) {
@@ -111,7 +121,10 @@ fn Sheet.read_line(edit self) -> csv.LineResult {
 }
 
 fn split_at_commas(line: [u8]) -> List<Text> {
-  line.utf8_lossy().split(',').map(cell => copy cell.trim().trim_chars("\""))
+  line.utf8_lossy()
+    .trim_prefix("\u{feff}")
+    .split(',')
+    .map(cell => copy cell.trim().trim_chars("\""))
 }
 
 // A feed that pads one value tends to pad them all, so this warns once for each file.

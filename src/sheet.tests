@@ -64,8 +64,20 @@ test "a bad header is reported once" {
   expect read_all("") == ["stops.txt: error: the file is empty"]
   expect read_all("b\n1\n") == ["2 |1", "stops.txt:1: error: the column a is missing"]
   expect read_all("a,a\n1,2\n") == ["2 1|", "stops.txt:1: error: the column a is repeated"]
-  expect read_all("\"a,b\n1,2\n")
+  expect read_all("\"b,c\n1,2\n")
     == ["stops.txt:1: error: the header isn't valid CSV: a quote isn't closed"]
+  expect read_all("a,b\r1,2\r3,2\r")
+    == ["stops.txt:1: error: the header isn't valid CSV: a CR isn't followed by an LF"]
+}
+
+test "a stray quote in the header hides no rows" {
+  start: Str = each("", "\u{feff}")
+  expect read_all("{start}\"a,b\n1,2\n,4\n") == [
+    "2 1|2",
+    "3 |4",
+    "stops.txt:1: error: the header isn't valid CSV: a quote isn't closed",
+    "stops.txt:3: error: a is missing",
+  ]
 }
 
 test "spaces are dropped, with one warning" {

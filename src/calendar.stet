@@ -31,7 +31,8 @@ pub fn read(patterns: [u8]?, exceptions: [u8]?, edit problems: Problems) -> Cale
   columns.extend(day_names)
   var weeks = Sheet.open(:calendar, patterns, columns)
   var dates = Sheet.open(:calendar_dates, exceptions, ["service_id", "date", "exception_type"])
-  is_readable = weeks.has_column("service_id") or dates.has_column("service_id")
+  is_readable =
+    (weeks.has_header() or dates.has_header()) and not lacks_ids(weeks) and not lacks_ids(dates)
   ids = Ids("calendar.txt or calendar_dates.txt", is_readable)
 
   var calendar = Calendar { ids, services: Map() }
@@ -46,6 +47,9 @@ pub fn read(patterns: [u8]?, exceptions: [u8]?, edit problems: Problems) -> Cale
   problems.add_all(dates.problems)
   calendar
 }
+
+// Any service might be defined in such a file, so no reference can be called broken.
+fn lacks_ids(sheet: Sheet) -> Bool { sheet.has_header() and not sheet.has_column("service_id") }
 
 fn read_weekly(edit sheet: Sheet) -> Weekly? {
   var days = [false; 7]

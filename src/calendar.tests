@@ -1,5 +1,6 @@
 import ./feed
-import ./samples { calendar_header, file_of, problems_with, sample }
+import ./problems { File }
+import ./samples { calendar_header, file_of, problems_in, problems_with, sample }
 
 const dates_header = "service_id,date,exception_type"
 
@@ -91,4 +92,22 @@ test "bad exceptions" {
       `calendar_dates.txt:4: error: exception_type "0" isn't 1 (added) or 2 (removed)`,
       `calendar_dates.txt:5: warning: service_id "wk" has no weekly pattern to remove 2027-01-18 from`,
     ]
+}
+
+test "a missing service_id column is one error, even if the other file has its own" {
+  var files = sample()
+  files[:calendar_dates] = file_of([dates_header, "EXTRA,20270109,1"])
+  files[:trips] = file_of(["route_id,service_id,trip_id", "R,{each("WK", "EXTRA")},T"])
+  file: File = each(:calendar, :calendar_dates)
+  files[file] = files[file].replace("service_id", "service")
+  expect problems_in(files) == ["{file.file_name}:1: error: the column service_id is missing"]
+}
+
+test "a missing or empty calendar file hides no broken reference" {
+  var files = sample()
+  files[:trips] = file_of(["route_id,service_id,trip_id", "R,SUN,T"])
+  file: File = each(:calendar, :calendar_dates)
+  if each(true, false) { files[file] = [] } else { files.swap_remove(file) }
+  expect problems_in(files)
+    .has(`trips.txt:2: error: service_id "SUN" isn't in calendar.txt or calendar_dates.txt`)
 }

@@ -6,12 +6,12 @@ import ./trips { Call }
 type Column = arrival_time | departure_time
 data Stamp { line: Int, column: Column, time: ServiceTime }
 
-spec fn is_backward(earlier: ServiceTime?, later: ServiceTime?) -> Bool {
+pub spec fn is_backward(earlier: ServiceTime?, later: ServiceTime?) -> Bool {
   earlier is some(first) and later is some(second) and second < first
 }
 
 // No time is before any that precedes it, however far back.
-spec fn runs_forward(calls: [Call]) -> Bool {
+pub spec fn runs_forward(calls: [Call]) -> Bool {
   (every call in calls { not is_backward(call.arrival, call.departure) })
     and every j in 0..calls.size {
       every i in 0..j {
@@ -23,14 +23,50 @@ spec fn runs_forward(calls: [Call]) -> Bool {
     }
 }
 
+// The last time that any of these calls has.
+spec fn last_time(calls: [Call]) -> ServiceTime? {
+  call = calls.last() else return none
+  call.departure else call.arrival else last_time(calls[..calls.size - 1])
+}
+
+spec fn steps_back(earlier: [Call], call: Call) -> Bool {
+  is_backward(last_time(earlier), call.arrival else call.departure)
+    or is_backward(call.arrival, call.departure)
+}
+
+pub spec fn is_reported(problems: Problems, line: Int) -> Bool {
+  any problem in problems.found {
+    problem.file is :stop_times
+      and problem.line == line
+      and problem.severity is :error
+      and problem.message.starts_with("time runs backward")
+  }
+}
+
 // Takes one trip's calls, in order. Each time is compared with the one before it, and not with the
 // latest so far, so that one time that's far too late is one error and not one for each later stop.
 pub fn check(calls: [Call], edit problems: Problems) {
   claim (problems.count(:error) > (old problems).count(:error)) == not runs_forward(calls)
+  claim runs_forward(calls) or any call in calls { is_reported(problems, call.line) }
+
+  // Each step back is reported on its own line.
+  claim every at, call in calls {
+    if steps_back(calls[..at], call) { is_reported(problems, call.line) }
+  }
+
+  claim problems.includes(old problems)
 
   var previous: Stamp? = none
   spec errors = problems.count(:error)
   for at, call in calls {
+    invariant problems.includes(old problems)
+    invariant previous?.time == last_time(calls[..at])
+    invariant every i in 0..at {
+      if steps_back(calls[..i], calls[i]) { is_reported(problems, calls[i].line) }
+    }
+
+    invariant problems.count(:error) == errors
+      or any i in 0..at { is_reported(problems, calls[i].line) }
     invariant problems.count(:error) >= errors
     invariant (problems.count(:error) == errors) == runs_forward(calls[..at])
     invariant match previous {
@@ -70,6 +106,8 @@ fn advance(edit previous: Stamp?, next: Stamp, edit problems: Problems) {
 }
 
 fn describe(last: Stamp, next: Stamp) -> Text {
+  claim result.starts_with("time runs backward")
+
   place = if last.line == next.line { "" } else { " on line {last.line}" }
   "time runs backward: {next.text()} is before {last.text()}{place}"
 }

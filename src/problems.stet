@@ -23,6 +23,12 @@ pub fn Problem.text(self) -> Text {
 }
 
 pub type Problems { pub readonly found: List<Problem> = [] }
+  // A problem that has been found is never dropped.
+  claim every method { @includes(old self) }
+
+pub spec fn Problems.includes(self, other: Problems) -> Bool {
+  every problem in other.found { @found.has(problem) }
+}
 
 pub fn Problems.new() -> Problems { Problems {} }
 
@@ -34,7 +40,11 @@ pub fn Problems.warn(edit self, file: File, line: Int?, take message: Text) {
   @found.push(Problem { file, line, severity: :warning, message })
 }
 
-pub fn Problems.add_all(edit self, other: Problems) { @found.extend(other.found) }
+pub fn Problems.add_all(edit self, other: Problems) {
+  claim @includes(other)
+
+  @found.extend(other.found)
+}
 
 pub fn Problems.sort(edit self) {
   @found.sort_by(problem => (Int(problem.file), problem.line else 0))

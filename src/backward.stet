@@ -6,20 +6,23 @@ import ./trips { Call }
 type Column = arrival_time | departure_time
 data Stamp { line: Int, column: Column, time: ServiceTime }
 
-pub spec fn is_backward(earlier: ServiceTime?, later: ServiceTime?) -> Bool {
+spec fn is_backward(earlier: ServiceTime?, later: ServiceTime?) -> Bool {
   earlier is some(first) and later is some(second) and second < first
+}
+
+// Some time of `call` is before some time of `other`.
+pub spec fn has_earlier_time(call: Call, other: Call) -> Bool {
+  is_backward(other.arrival, call.arrival)
+    or is_backward(other.arrival, call.departure)
+    or is_backward(other.departure, call.arrival)
+    or is_backward(other.departure, call.departure)
 }
 
 // No time is before any that precedes it, however far back.
 pub spec fn runs_forward(calls: [Call]) -> Bool {
   (every call in calls { not is_backward(call.arrival, call.departure) })
     and every j in 0..calls.size {
-      every i in 0..j {
-        not is_backward(calls[i].arrival, calls[j].arrival)
-          and not is_backward(calls[i].arrival, calls[j].departure)
-          and not is_backward(calls[i].departure, calls[j].arrival)
-          and not is_backward(calls[i].departure, calls[j].departure)
-      }
+      every i in 0..j { not has_earlier_time(calls[j], calls[i]) }
     }
 }
 
@@ -93,6 +96,11 @@ pub fn check(calls: [Call], edit problems: Problems) {
         Stamp { line: call.line, column: :departure_time, time },
         edit problems,
       )
+    }
+
+    // This step keeps the proof quick.
+    prove if problems.count(:error) == errors {
+      every i in 0..at { not has_earlier_time(call, calls[i]) }
     }
   }
 }

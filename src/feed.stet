@@ -21,6 +21,8 @@ pub data Feed {
 }
 
 pub fn read(files: Files) -> Feed {
+  claim every trip in result.trips { stop_times.is_checked(trip.calls, result.problems) }
+
   var problems = Problems()
   check_presence(files, edit problems)
   all_agencies = agencies.read(files.get(:agency), edit problems)

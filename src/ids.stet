@@ -11,8 +11,15 @@ pub type Ids {
 // `source` names the file in messages.
 pub fn Ids.new(source: Str, is_readable: Bool) -> Ids { Ids { source, is_readable } }
 
+pub spec fn Ids.has(self, id: Text) -> Bool { @lines.has(id) }
+
 // Returns the row's ID if it's a new one. So where an ID is repeated, its first row counts.
 pub fn Ids.define(edit self, edit sheet: Sheet, column: Str) -> Text? {
+  claim if result is some(id) { @has(id) and not (old self).has(id) }
+  claim every id: Text {
+    if (old self).has(id) { @has(id) }
+  }
+
   if not sheet.require_value(column) { return none }
   id = copy sheet.text(column)
   if @lines.get(id) is some(first) {

@@ -1,11 +1,12 @@
 // Reads stop_times.txt.
-import ./backward
+import ./backward { has_earlier_time, is_reported, runs_forward }
 import ./fields
+import ./grouping { Grouping, calls_in, calls_of, is_ascending, is_in_order }
 import ./problems { Problems }
 import ./service_time { ServiceTime }
 import ./sheet { Sheet }
 import ./stops { Stops }
-import ./trips { Call, Pickup, Trips }
+import ./trips { Call, Pickup, Trip, Trips, has_unique_ids }
 
 const required_columns: [Str] = [
   "trip_id",
@@ -17,32 +18,107 @@ const required_columns: [Str] = [
 
 // Gives each trip its calls.
 pub fn read(contents: [u8]?, stops: Stops, edit trips: Trips, edit problems: Problems) {
+  proved require has_unique_ids(trips.list)
+  claim every trip in trips.list { is_checked(trip.calls, problems) }
+
   var sheet = Sheet.open(:stop_times, contents, required_columns)
-  var calls_by_trip = Map<Text, List<Call>>()
+  var grouping = Grouping()
   while sheet.next() {
     trips.ids.check_reference(edit sheet, "trip_id")
     check_stop(edit sheet, stops)
-    sequence = sheet.required("stop_sequence", "a whole number", text => fields.whole_number(text))
-    call = read_call(edit sheet, sequence else 0)
-    if sequence is none or sheet.text("trip_id").is_empty() {
-      // The call has no place in a trip, so its times can only be compared with each other.
-      backward.check([call], edit sheet.problems)
-    } else {
-      calls_by_trip.get_or_insert(sheet.text("trip_id"), []).push(call)
-    }
+    read_row(edit sheet, edit grouping)
   }
 
   problems.add_all(sheet.problems)
-  for _, edit calls in calls_by_trip {
-    calls.sort_by(call => call.sequence)
+  assemble_trips(grouping, edit trips.list, edit problems)
+  if sheet.has_column("trip_id") and sheet.has_column("stop_sequence") {
+    warn_of_short_trips(trips.list, edit problems)
+  }
+}
+
+fn read_row(edit sheet: Sheet, edit grouping: Grouping) {
+  sequence = sheet.required("stop_sequence", "a whole number", text => fields.whole_number(text))
+  call = read_call(edit sheet, sequence else 0)
+  if sequence is none or sheet.text("trip_id").is_empty() {
+    // The call has no place in a trip, so its times can only be compared with each other.
+    backward.check([call], edit sheet.problems)
+  } else {
+    grouping.add(sheet.text("trip_id"), call)
+  }
+}
+
+// The calls are in order of stop_sequence, and if their times run backward, that's reported.
+pub spec fn is_checked(calls: [Call], problems: Problems) -> Bool {
+  is_ascending(calls)
+    and (runs_forward(calls) or any call in calls { is_reported(problems, call.line) })
+}
+
+fn assemble_trips(take grouping: Grouping, edit trips: List<Trip>, edit problems: Problems) {
+  proved require has_unique_ids(trips)
+  spec rows = (old grouping).rows
+
+  // Each trip gets its own rows, once each and in order, and nothing else about it changes.
+  claim trips.size == (old trips).size
+  claim every at, trip in trips {
+    trip == Trip { ..(old trips)[at], calls: trip.calls }
+      and is_in_order(trip.calls, calls_of(rows, trip.id))
+      and is_checked(trip.calls, problems)
+  }
+
+  // Wherever two of a trip's rows are in the file, and even if trips.txt doesn't have the trip.
+  claim every first in rows {
+    every second in rows {
+      if first.trip_id == second.trip_id
+          and first.call.sequence < second.call.sequence
+          and has_earlier_time(second.call, first.call) {
+        any call in calls_of(rows, first.trip_id) { is_reported(problems, call.line) }
+      }
+    }
+  }
+
+  calls_by_trip = grouping.into_ordered()
+  check_trips(calls_by_trip, edit problems)
+  give_out(calls_by_trip, edit trips)
+}
+
+fn give_out(take calls_by_trip: Map<Text, List<Call>>, edit trips: List<Trip>) {
+  proved require has_unique_ids(trips)
+  claim trips.size == (old trips).size
+  claim every at, trip in trips {
+    identical(trip, Trip { ..(old trips)[at], calls: trip.calls })
+      and identical(trip.calls, calls_in(old calls_by_trip, trip.id))
+  }
+
+  for at, edit trip in trips {
+    invariant every i in at..trips.size {
+      identical(calls_by_trip.get(trips[i].id), (old calls_by_trip).get(trips[i].id))
+    }
+
+    invariant every i in 0..at {
+      identical(trips[i].calls, calls_in(old calls_by_trip, trips[i].id))
+    }
+
+    trip.calls = calls_by_trip.swap_remove(trip.id) else []
+  }
+}
+
+fn check_trips(calls_by_trip: Map<Text, List<Call>>, edit problems: Problems) {
+  claim every _, calls in calls_by_trip {
+    runs_forward(calls) or any call in calls { is_reported(problems, call.line) }
+  }
+
+  for _, calls in calls_by_trip {
     check_sequence(calls, edit problems)
     check_ends(calls, edit problems)
     backward.check(calls, edit problems)
   }
+}
 
-  for edit trip in trips.list {
-    trip.calls = calls_by_trip.swap_remove(trip.id) else []
-    if trip.calls.size < 2 and sheet.has_column("trip_id") and sheet.has_column("stop_sequence") {
+fn warn_of_short_trips(trips: [Trip], edit problems: Problems) {
+  claim problems.includes(old problems)
+
+  for trip in trips {
+    if trip.calls.size < 2 {
       problems.warn(:trips, trip.line, "trip_id \"{trip.id}\" has fewer than two stop times")
     }
   }
@@ -88,6 +164,8 @@ fn read_time(edit sheet: Sheet, column: Str) -> ServiceTime? {
 }
 
 fn check_sequence(calls: [Call], edit problems: Problems) {
+  claim problems.includes(old problems)
+
   for at in 1..calls.size {
     before = calls[at - 1]
     if calls[at].sequence != before.sequence { continue }
@@ -97,6 +175,8 @@ fn check_sequence(calls: [Call], edit problems: Problems) {
 }
 
 fn check_ends(calls: [Call], edit problems: Problems) {
+  claim problems.includes(old problems)
+
   for at, call in calls {
     if call.is_untimed and (at == 0 or at == calls.size - 1) {
       end = if at == 0 { "first" } else { "last" }

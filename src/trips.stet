@@ -38,11 +38,22 @@ pub data Trip {
 
 pub data Trips { ids: Ids, list: List<Trip> }
 
+pub spec fn has_unique_ids(trips: [Trip]) -> Bool {
+  every j in 0..trips.size {
+    every i in 0..j { trips[i].id != trips[j].id }
+  }
+}
+
 // The trips have no calls until stop_times.txt is read.
 pub fn read(contents: [u8]?, route_ids: Ids, service_ids: Ids, edit problems: Problems) -> Trips {
+  claim has_unique_ids(result.list)
+
   var sheet = Sheet.open(:trips, contents, ["route_id", "service_id", "trip_id"])
   var trips = Trips { ids: Ids("trips.txt", sheet.has_column("trip_id")), list: [] }
   while sheet.next() {
+    invariant has_unique_ids(trips.list)
+    invariant every trip in trips.list { trips.ids.has(trip.id) }
+
     new_id = trips.ids.define(edit sheet, "trip_id")
     route_ids.check_reference(edit sheet, "route_id")
     service_ids.check_reference(edit sheet, "service_id")

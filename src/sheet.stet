@@ -15,6 +15,14 @@ pub type Sheet {
   has_warned_of_spaces: Bool = false,
 }
 
+// The two differ at most in their problems.
+pub spec fn Sheet.is_on_row_of(self, other: Sheet) -> Bool {
+  @file == other.file
+    and @line == other.line
+    and identical(@columns, other.columns)
+    and identical(@cells, other.cells)
+}
+
 // Reads the header. A file that's absent, or has no usable header, has no rows.
 pub fn Sheet.open(file: File, contents: [u8]?, required_columns: [Str]) -> Sheet {
   var reader = csv.line_reader(',')

@@ -21,6 +21,11 @@ pub fn read(contents: [u8]?, stops: Stops, edit trips: Trips, edit problems: Pro
   proved require has_unique_ids(trips.list)
   claim every trip in trips.list { is_checked(trip.calls, problems) }
 
+  // No row is skipped.
+  claim before Sheet.next(_) { read_row.calls.size == Sheet.next.calls.size }
+  claim before assemble_trips(_, _, _) { last Sheet.next returned false }
+  claim assemble_trips called
+
   var sheet = Sheet.open(:stop_times, contents, required_columns)
   var grouping = Grouping()
   while sheet.next() {
@@ -36,7 +41,33 @@ pub fn read(contents: [u8]?, stops: Stops, edit trips: Trips, edit problems: Pro
   }
 }
 
+spec fn time_in(sheet: Sheet, column: Str) -> ServiceTime? {
+  if sheet.text(column).is_empty() { none } else { service_time.parse(sheet.text(column)) }
+}
+
+// The call has the line, the stop and the times of the sheet's current row.
+spec fn is_call_in(sheet: Sheet, call: Call) -> Bool {
+  call.line == sheet.line
+    and call.stop_id == sheet.text("stop_id")
+    and call.arrival == time_in(sheet, "arrival_time")
+    and call.departure == time_in(sheet, "departure_time")
+}
+
 fn read_row(edit sheet: Sheet, edit grouping: Grouping) {
+  spec trip_id = (old sheet).text("trip_id")
+  spec number = fields.whole_number((old sheet).text("stop_sequence"))
+
+  // A row is added once if it has a trip_id and a stop_sequence, whatever else is wrong with it.
+  claim if trip_id.is_empty() or number is none {
+    grouping.rows == (old grouping).rows
+  } else {
+    grouping.rows.last() is some(row)
+      and grouping.rows == (old grouping).rows + [row]
+      and row.trip_id == trip_id
+      and row.call.sequence == number
+      and is_call_in(old sheet, row.call)
+  }
+
   sequence = sheet.required("stop_sequence", "a whole number", text => fields.whole_number(text))
   call = read_call(edit sheet, sequence else 0)
   if sequence is none or sheet.text("trip_id").is_empty() {
@@ -133,6 +164,9 @@ fn check_stop(edit sheet: Sheet, stops: Stops) {
 }
 
 fn read_call(edit sheet: Sheet, sequence: Int) -> Call {
+  claim result.sequence == sequence and is_call_in(old sheet, result)
+  claim sheet.is_on_row_of(old sheet)
+
   arrival = read_time(edit sheet, "arrival_time")
   departure = read_time(edit sheet, "departure_time")
   lacks_arrival = sheet.text("arrival_time").is_empty()

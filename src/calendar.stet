@@ -3,10 +3,11 @@ import time { Date }
 import ./fields
 import ./ids { Ids }
 import ./problems { Problems }
-import ./service { Exception, Service, Weekly }
+import ./service { Exception, Weekly }
+import ./services { Services }
 import ./sheet { Sheet }
 
-pub data Calendar { ids: Ids, services: Map<Text, Service> }
+pub data Calendar { ids: Ids, services: Services }
 
 // These start with Monday, as `Date.weekday` does.
 pub const day_names: [Str; 7] = [
@@ -20,10 +21,9 @@ pub const day_names: [Str; 7] = [
 ]
 
 pub fn Calendar.runs(self, service_id: Str, date: Date) -> Bool {
-  claim result == (@services.get(service_id) is some(service) and service.runs_on(date))
+  claim result == @services.rows_say_runs(service_id, date)
 
-  service = @services.get(service_id) else return false
-  service.runs_on(date)
+  @services.runs(service_id, date)
 }
 
 pub fn read(patterns: [u8]?, exceptions: [u8]?, edit problems: Problems) -> Calendar {
@@ -35,13 +35,8 @@ pub fn read(patterns: [u8]?, exceptions: [u8]?, edit problems: Problems) -> Cale
     (weeks.has_header() or dates.has_header()) and not lacks_ids(weeks) and not lacks_ids(dates)
   ids = Ids("calendar.txt or calendar_dates.txt", is_readable)
 
-  var calendar = Calendar { ids, services: Map() }
-  while weeks.next() {
-    new_id = calendar.ids.define(edit weeks, "service_id")
-    weekly = read_weekly(edit weeks)
-    if new_id is some(id) { calendar.services[id] = Service(weekly) }
-  }
-
+  var calendar = Calendar { ids, services: Services() }
+  while weeks.next() { calendar.read_pattern(edit weeks) }
   while dates.next() { calendar.read_exception(edit dates) }
   problems.add_all(weeks.problems)
   problems.add_all(dates.problems)
@@ -50,6 +45,15 @@ pub fn read(patterns: [u8]?, exceptions: [u8]?, edit problems: Problems) -> Cale
 
 // Any service might be defined in such a file, so no reference can be called broken.
 fn lacks_ids(sheet: Sheet) -> Bool { sheet.has_header() and not sheet.has_column("service_id") }
+
+fn Calendar.read_pattern(edit self, edit sheet: Sheet) {
+  proved require @services.exceptions.size == 0
+
+  _ = @ids.define(edit sheet, "service_id")
+  weekly = read_weekly(edit sheet)
+  id = sheet.text("service_id")
+  if not id.is_empty() { @services.add_pattern(id, weekly) }
+}
 
 fn read_weekly(edit sheet: Sheet) -> Weekly? {
   var days = [false; 7]
@@ -72,11 +76,10 @@ fn Calendar.read_exception(edit self, edit sheet: Sheet) {
 
   id = copy sheet.text("service_id")
   @ids.include(id, sheet.line)
-  edit service = @services.get_or_insert(id, Service(none))
   (some(date), some(exception)) = (when, kind) else return
-  if not service.add_exception(date, exception) {
+  if not @services.add_exception(id, date, exception) {
     sheet.error("service_id \"{id}\" already has an exception on {date}")
-  } else if exception is :removed and service.weekly is none {
+  } else if exception is :removed and not @services.has_pattern(id) {
     // If the ID is misspelled, the service that was meant still runs.
     sheet.warn("service_id \"{id}\" has no weekly pattern to remove {date} from")
   }

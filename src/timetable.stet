@@ -19,7 +19,7 @@ spec fn is_served(
 ) -> Bool {
   0 <= call < trip.calls.size
     and stop_ids.has(trip.calls[call].stop_id)
-    and calendar.runs(trip.service_id, date)
+    and calendar.services.rows_say_runs(trip.service_id, date)
 }
 
 spec fn has_time_of(when: When, call: Call) -> Bool {

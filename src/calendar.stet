@@ -27,6 +27,14 @@ pub fn Calendar.runs(self, service_id: Str, date: Date) -> Bool {
 }
 
 pub fn read(patterns: [u8]?, exceptions: [u8]?, edit problems: Problems) -> Calendar {
+  // No row is skipped.
+  claim before Sheet.next(_) {
+    Calendar.read_pattern.calls.size + Calendar.read_exception.calls.size
+      == Sheet.next.calls.count(call => call.result == true)
+  }
+
+  claim Sheet.next.calls.count(call => call.result == false) == 2
+
   var columns: List<Str> = ["service_id", "start_date", "end_date"]
   columns.extend(day_names)
   var weeks = Sheet.open(:calendar, patterns, columns)
@@ -46,8 +54,40 @@ pub fn read(patterns: [u8]?, exceptions: [u8]?, edit problems: Problems) -> Cale
 // Any service might be defined in such a file, so no reference can be called broken.
 fn lacks_ids(sheet: Sheet) -> Bool { sheet.has_header() and not sheet.has_column("service_id") }
 
+spec fn is_flagged(sheet: Sheet, column: Str) -> Bool {
+  not sheet.text(column).is_empty() and fields.whole_number(sheet.text(column)) == 1
+}
+
+// The sheet's current row has this pattern, or has a bad date if it's none.
+spec fn is_pattern_in(sheet: Sheet, pattern: Weekly?) -> Bool {
+  start = parse_date(sheet.text("start_date"))
+  end = parse_date(sheet.text("end_date"))
+  weekly = pattern else return start is none or end is none
+  weekly.first == start
+    and weekly.last == end
+    and weekly.days[0] == is_flagged(sheet, "monday")
+    and weekly.days[1] == is_flagged(sheet, "tuesday")
+    and weekly.days[2] == is_flagged(sheet, "wednesday")
+    and weekly.days[3] == is_flagged(sheet, "thursday")
+    and weekly.days[4] == is_flagged(sheet, "friday")
+    and weekly.days[5] == is_flagged(sheet, "saturday")
+    and weekly.days[6] == is_flagged(sheet, "sunday")
+}
+
 fn Calendar.read_pattern(edit self, edit sheet: Sheet) {
   proved require @services.exceptions.size == 0
+  spec service_id = (old sheet).text("service_id")
+  spec earlier = old @services.patterns
+
+  claim @services.exceptions.size == 0
+  claim if service_id.is_empty() {
+    @services.patterns == earlier
+  } else {
+    @services.patterns.last() is some(row)
+      and @services.patterns == earlier + [row]
+      and row.service_id == service_id
+      and is_pattern_in(old sheet, row.weekly)
+  }
 
   _ = @ids.define(edit sheet, "service_id")
   weekly = read_weekly(edit sheet)
@@ -56,8 +96,13 @@ fn Calendar.read_pattern(edit self, edit sheet: Sheet) {
 }
 
 fn read_weekly(edit sheet: Sheet) -> Weekly? {
+  claim is_pattern_in(old sheet, result) and sheet.is_on_row_of(old sheet)
+
   var days = [false; 7]
   for at, column in day_names {
+    invariant sheet.is_on_row_of(old sheet)
+    invariant every day in 0..at { days[day] == is_flagged(old sheet, day_names[day]) }
+
     days[at] = sheet.require_value(column) and fields.choice(edit sheet, column, 0, 1) == 1
   }
 
@@ -69,6 +114,22 @@ fn read_weekly(edit sheet: Sheet) -> Weekly? {
 }
 
 fn Calendar.read_exception(edit self, edit sheet: Sheet) {
+  spec service_id = (old sheet).text("service_id")
+  spec day = parse_date((old sheet).text("date"))
+  spec code = (old sheet).text("exception_type")
+  spec earlier = old @services.exceptions
+
+  claim @services.patterns == old @services.patterns
+  claim if service_id.is_empty() or day is none or (code != "1" and code != "2") {
+    @services.exceptions == earlier
+  } else {
+    @services.exceptions.last() is some(row)
+      and @services.exceptions == earlier + [row]
+      and row.service_id == service_id
+      and row.date == day
+      and (row.exception is :added) == (code == "1")
+  }
+
   has_id = sheet.require_value("service_id")
   when = read_date(edit sheet, "date")
   kind = sheet.required("exception_type", "1 (added) or 2 (removed)", text => exception_type(text))
@@ -97,6 +158,10 @@ fn read_date(edit sheet: Sheet, column: Str) -> Date? {
 
 // Reads YYYYMMDD.
 pub fn parse_date(text: Str) -> Date? {
+  claim if result is some(date) {
+    text.size == 8 and text.parse_digits(10) == date.year * 10_000 + date.month * 100 + date.day
+  }
+
   if text.size != 8 { return none }
   digits = try text.parse_digits(10)
   Date.of(digits / 10_000, digits / 100 % 100, digits % 100)

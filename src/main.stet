@@ -6,7 +6,7 @@ import ./calendar
 import ./feed { Feed, Files }
 import ./layout
 import ./left_out
-import ./problems { File }
+import ./problems { File, Problem }
 
 // Validates a GTFS Schedule feed, and prints its stops' timetables.
 // Fares, shapes, transfers, frequency-based trips and live updates are left out.
@@ -34,7 +34,15 @@ fn read_files(folder: Path, names: [Text]) -> Files {
 
 fn has_errors(feed: Feed) -> Bool { feed.problems.count(:error) > 0 }
 
+spec fn exit_code_for(feed: Feed) -> Int {
+  if any problem in feed.problems.found { problem.severity is :error } { 1 } else { 0 }
+}
+
 fn check(folder: Path) -> u8 {
+  claim if succeeds {
+    last feed.read returned loaded and result == exit_code_for(loaded)
+  }
+
   names = io.list_names(folder)
   loaded = feed.read(read_files(folder, names))
   io.with_stdout(add => {
@@ -46,7 +54,35 @@ fn check(folder: Path) -> u8 {
   if has_errors(loaded) { exit_feed_errors } else { 0 }
 }
 
+spec fn has_printed_errors(found: [Problem]) -> Bool {
+  every problem in found {
+    if problem.severity is :error {
+      any io.print_error(text) returned _ { text == problem.text() }
+    }
+  }
+}
+
+fn print_errors(found: [Problem]) {
+  claim has_printed_errors(found)
+
+  for at, problem in found {
+    invariant has_printed_errors(found[..at])
+
+    if problem.severity is :error { io.print_error(problem.text()) }
+  }
+}
+
 fn departures(folder: Path, stop_id: Str, date_text: Str) -> u8 {
+  // No timetable is printed until all of the feed's errors have been.
+  claim before io.with_stdout(_) {
+    last feed.read returned loaded and has_printed_errors(loaded.problems.found)
+  }
+
+  claim if succeeds {
+    io.with_stdout never called
+      or (last feed.read returned loaded and result == exit_code_for(loaded))
+  }
+
   date = Date.parse(date_text)
     else calendar.parse_date(date_text)
     else return cli.report(
@@ -55,10 +91,7 @@ fn departures(folder: Path, stop_id: Str, date_text: Str) -> u8 {
 
   names = io.list_names(folder)
   loaded = feed.read(read_files(folder, names))
-  for problem in loaded.problems.found {
-    if problem.severity is :error { io.print_error(problem.text()) }
-  }
-
+  print_errors(loaded.problems.found)
   text = layout.stop_timetable(loaded, stop_id, date)
     else return io.report(exit_trouble, "gtfs: stops.txt has no stop_id {stop_id}")
 

@@ -14,6 +14,25 @@ const stop_column = 2
 
 // Returns none if the feed has no such stop. A station's timetable covers all of its platforms.
 pub fn stop_timetable(feed: Feed, stop_id: Str, date: Date) -> Text? {
+  claim (result is not none) == feed.stops.by_id.has(stop_id)
+
+  // The visits are those of the whole feed, on that date, to that stop or that station's platforms.
+  claim before timetable.visits(trips, calendar, ids, day) {
+    identical(trips, feed.trips)
+      and identical(calendar, feed.calendar)
+      and day == date
+      and every id: Text {
+        ids.has(id)
+          == (id == stop_id
+            or (feed.stops.by_id.get(stop_id)?.kind == :station
+              and feed.stops.is_inside(id, stop_id)))
+      }
+  }
+
+  claim before clock.text(shown_in, day, _) {
+    day == date and if feed.zone is some(agency_zone) { identical(shown_in, agency_zone) }
+  }
+
   stop = try feed.stops.by_id.get(stop_id)
   is_station = stop.kind == :station
   stop_ids = if is_station { feed.stops.with_children(stop_id) } else { Set.of([copy stop_id]) }

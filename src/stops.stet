@@ -84,8 +84,14 @@ fn Stops.parent_problem(self, child: Stop) -> Text? {
   "parent_station \"{parent_id}\" is {actual.noun}, but has to be {expected.noun}"
 }
 
+pub spec fn Stops.is_inside(self, id: Text, parent_id: Str) -> Bool {
+  @by_id.get(id) is some(stop) and stop.parent_id == parent_id
+}
+
 // Returns the ID with those of the places directly inside it, such as a station's platforms.
 pub fn Stops.with_children(self, stop_id: Str) -> Set<Text> {
+  claim every id: Text { result.has(id) == (id == stop_id or @is_inside(id, stop_id)) }
+
   var found = Set<Text>()
   found.add(stop_id)
   for id, stop in @by_id {

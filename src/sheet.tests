@@ -98,3 +98,15 @@ test "a bad value is reported with what was expected" {
 }
 
 test "a line of spaces is blank" { expect read_all(" \na,b\n \t\n1,2\n  ") == ["4 1|2"] }
+
+test "a header may have spaces, and columns with no name" {
+  expect read_all("b , a,,\n1,2,,\n") == [
+    "2 2|1",
+    "stops.txt:1: warning: spaces around values are ignored, here and in the rest of the file",
+  ]
+}
+
+test "a row of any length is read" {
+  long = "x".repeat(2 << 20)
+  expect read_all("a,c,b\n1,\"{long},\",2\n3,,4\n") == ["2 1|2", "3 3|4"]
+}

@@ -50,3 +50,27 @@ test "a trip can't call at a whole station" {
     "S2,Second,0,0,0",
   ]) == [`stop_times.txt:2: error: stop_id "S1" is a station, not a stop or platform`]
 }
+
+test "nor at any other part of one" {
+  (code, parent, noun): (Int, Str, Str) =
+    each((2, "HUB", "an entrance"), (3, "HUB", "a generic node"), (4, "S2", "a boarding area"))
+  expect problems_with(:stops, [
+    "stop_id,stop_name,stop_lat,stop_lon,location_type,parent_station",
+    "S1,First,0,0,{code},{parent}",
+    "S2,Second,0,0,0,HUB",
+    "HUB,Hub,0,0,1,",
+  ]) == ["stop_times.txt:2: error: stop_id \"S1\" is {noun}, not a stop or platform"]
+}
+
+test "either time alone gets a warning" {
+  expect problems_of(["T,1,S1,{each(",08:00:00", "08:00:00,")}", "T,2,S2,09:00:00,09:00:00"]) == [
+    "stop_times.txt:2: warning: only one of arrival_time and departure_time is given, so it stands for both",
+  ]
+}
+
+test "bad times at a trip's end aren't reported as missing too" {
+  expect problems_of(["T,1,S1,08:00:00,08:00:00", "T,2,S2,soon,later"]) == [
+    `stop_times.txt:3: error: arrival_time "soon" isn't a time written as HH:MM:SS`,
+    `stop_times.txt:3: error: departure_time "later" isn't a time written as HH:MM:SS`,
+  ]
+}

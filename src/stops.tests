@@ -38,3 +38,16 @@ test "bad parents" {
       `stops.txt:8: error: parent_station "HUB" is a station, but has to be a stop or platform`,
     ]
 }
+
+test "an entrance needs a name and a position, and every part of a station needs a parent" {
+  expect problems_adding(["E,,,,2,HUB", "N,,,,3,", "B,,,,4,", "X,,,,1,"]) == [
+    "stops.txt:4: error: stop_name is missing",
+    "stops.txt:4: error: stop_lat is missing",
+    "stops.txt:4: error: stop_lon is missing",
+    "stops.txt:5: error: parent_station is missing",
+    "stops.txt:6: error: parent_station is missing",
+    "stops.txt:7: error: stop_name is missing",
+    "stops.txt:7: error: stop_lat is missing",
+    "stops.txt:7: error: stop_lon is missing",
+  ]
+}

@@ -1,0 +1,102 @@
+// Tries each column that's checked, with values on both sides of its limits.
+import ./problems { File }
+import ./samples { problems_with, sample_lines }
+
+// Returns the sample feed's problems once the first row of `file` has this value. The column is
+// added if the sample doesn't have it.
+fn problems_of(file: File, column: Str, value: Str) -> List<Text> {
+  var rows = sample_lines(file).map(line => line.split(',').map(cell => copy cell))
+  if not rows[0].any(name => name == column) {
+    for at, edit row in rows {
+      row.push(if at == 0 { copy column } else { "" })
+    }
+  }
+
+  at = rows[0].find_where(name => name == column) else panic("the column is there now")
+  rows[1][at] = value
+  problems_with(file, rows.map(row => row.join(",")))
+}
+
+// The values are separated by spaces. Each bad one has to be one error, which names it.
+fn expect_limits(file: File, column: Str, good: Str, bad: Str) {
+  for value in good.words() { expect problems_of(file, column, value) == [] }
+  for value in bad.words() {
+    start = "{file.file_name}:2: error: {column} \"{value}\" isn't "
+    expect problems_of(file, column, value).map(text => copy text.first_bytes(start.size))
+      == [start]
+  }
+}
+
+test "numbered choices" {
+  expect_limits(:stops, "wheelchair_boarding", "0 1 2", "-1 3 yes")
+  expect_limits(:trips, "direction_id", "0 1", "-1 2 north")
+  for column in ["wheelchair_accessible", "bikes_allowed"] {
+    expect_limits(:trips, column, "0 1 2", "-1 3 1.0")
+  }
+
+  for column in ["pickup_type", "drop_off_type"] {
+    expect_limits(:stop_times, column, "0 1 2 3", "-1 4")
+  }
+
+  expect_limits(:stop_times, "timepoint", "0 1", "-1 2")
+  for column in "monday tuesday wednesday thursday friday saturday sunday".words() {
+    expect_limits(:calendar, column, "0 1", "-1 2 true")
+  }
+
+  expect_limits(:calendar_dates, "exception_type", "1 2", "0 3")
+  expect_limits(:routes, "route_type", "0 1 2 3 4 5 6 7 11 12 100 1799", "-1 8 10 13 99 1800")
+}
+
+test "numbers and colors" {
+  expect_limits(:stops, "stop_lat", "-90 90 0.5", "-90.01 90.01 inf north")
+  expect_limits(:stops, "stop_lon", "-180 180 0.5", "-180.01 180.01 inf")
+  expect_limits(:routes, "route_sort_order", "0 100000", "-1 1.5")
+  for column in ["route_color", "route_text_color"] {
+    expect_limits(:routes, column, "000000 fFfFfF", "fff 0000000 00000g +00000")
+  }
+}
+
+test "dates and times" {
+  expect_limits(:calendar, "start_date", "20240229 20271231", "20230229 20261301 2027011 020270101")
+  expect_limits(:calendar, "end_date", "20270101 99991231", "20270431 20280100 2027-1-1")
+  expect_limits(:calendar_dates, "date", "20000229", "21000229 +2027011")
+  expect_limits(:stop_times, "arrival_time", "0:00:00 008:00:00", "8:00 0:60:00 0008:00:00")
+  expect_limits(:stop_times, "departure_time", "8:09:59", "8:00:60 8:0:00")
+}
+
+test "URLs and time zones" {
+  for (file, column) in [
+    (File.agency, "agency_url"),
+    (:stops, "stop_url"),
+    (:routes, "route_url"),
+  ] {
+    expect_limits(file, column, "http://a.example https://a.example/b", "a.example ftp://a.example")
+  }
+
+  for (file, column) in [(File.agency, "agency_timezone"), (:stops, "stop_timezone")] {
+    expect_limits(file, column, "UTC Asia/Kolkata", "Paris +01:00")
+  }
+}
+
+table required_columns(file: File) -> Str {
+  :agency         => "agency_name agency_url agency_timezone"
+  :stops          => "stop_id"
+  :routes         => "route_id route_type"
+  :calendar       => "service_id monday tuesday wednesday thursday friday saturday sunday start_date end_date"
+  :calendar_dates => "service_id date exception_type"
+  :trips          => "route_id service_id trip_id"
+  :stop_times     => "trip_id stop_sequence stop_id"
+}
+
+test "a required column has to be there, and has to have a value" {
+  file = each(File.all)
+  for column in required_columns(file).words() {
+    expect problems_of(file, column, "").has("{file.file_name}:2: error: {column} is missing")
+
+    var lines = sample_lines(file)
+    lines[0] =
+      lines[0].split(',').map(name => if name == column { "other" } else { name }).join(",")
+    expect problems_with(file, lines)
+      == ["{file.file_name}:1: error: the column {column} is missing"]
+  }
+}

@@ -24,6 +24,7 @@ test "several agencies need their own IDs and one time zone, and each route has 
     ",Metro,http://metro.example,Europe/Paris",
     "B,Bus,http://bus.example,Europe/Paris",
     "B,Boat,http://boat.example,Europe/Oslo",
+    "C,Tram,http://tram.example,Europe/Paris",
   ])
     == [
       "agency.txt:2: error: agency_id is missing, and the feed has several agencies",

@@ -151,3 +151,23 @@ test "where a stop, a route or a trip is repeated, its first row counts" {
 
     """
 }
+
+test "a route shows its short name or else its long one, and an unknown last stop shows its ID" {
+  var files = sample()
+  files[:routes] = file_of([
+    "route_id,route_short_name,route_long_name",
+    "R,10,Harbor Line",
+    "Q,,Ferry",
+  ])
+  files[:trips] = file_of(["route_id,service_id,trip_id", "R,WK,a", "Q,WK,b"])
+  files[:stop_times] =
+    file_of([stop_times_header, "a,1,S1,,8:00:00", "a,2,S2,,", "b,1,S1,,9:00:00", "b,2,S9,,"])
+  expect printed(files, "S1", "2027-01-15").lines()[3..5]
+    == ["08:00:00  08:00:00  10     Second  a", "09:00:00  09:00:00  Ferry  S9      b"]
+}
+
+test "the feed isn't called idle if any of its trips runs" {
+  var files = sample()
+  files[:trips] = file_of(["route_id,service_id,trip_id", "R,NEVER,U", "R,WK,T"])
+  expect printed(files, "S3", "2027-01-15").ends_with("\nNo departures.\n")
+}

@@ -179,3 +179,12 @@ test "a wrong command line exits with 2" with scenarios {
     expect outcome.exit_code == 2 and outcome.stdout.is_empty() and not outcome.stderr.is_empty()
   })
 }
+
+test "a stop's ID is matched exactly, and may start with a dash" with scenarios {
+  with_tool(() => {
+    add_row(:stops, "-s1,Lower,0,0")
+    expect run_command("departures feed -- -s1 2027-01-15")
+      == CommandResult { stdout: "Lower (-s1), service date Friday 2027-01-15\n\nNo departures.\n" }
+    expect run_command("departures feed s1 2027-01-15").exit_code == 2
+  })
+}

@@ -37,3 +37,18 @@ test "an untimed stop goes after its trip's previous time" {
 test "a trip with no times at all is still listed" {
   expect visits_on(4, ["A,1,S2,,"]) == [("A", :between(none, none))]
 }
+
+test "an untimed stop lies between its trip's nearest times" {
+  expect visits_on(4, [
+    "A,1,S1,,0:00:01",
+    "A,2,S3,,0:00:10",
+    "A,3,S2,,",
+    "A,4,S3,0:00:20,",
+    "A,5,S1,0:00:30,",
+  ]) == [("A", :between(10, 20))]
+}
+
+test "an untimed first stop goes by its trip's next time" {
+  expect visits_on(4, ["A,1,S2,,", "A,2,S1,0:00:20,", "B,1,S2,,0:00:10", "C,1,S2,,0:00:30"])
+    == [("B", :at(10)), ("A", :between(none, 20)), ("C", :at(30))]
+}

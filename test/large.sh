@@ -27,9 +27,28 @@ cd ..
 test "$(tail -n 1 out | tr -d ,)" = "$((trips / 2)) departures"
 grep '^[0-9][0-9]:' out | cut -c 1-8 | sort -c
 
+# Each of that date's trips is printed once, at its own time, and no other is.
+awk -v trips="$trips" 'BEGIN {
+  for (t = 0; t < trips; t += 2) printf "%02d:00:%02d trip-%d\n", 4 + t % 23, t % 60, t
+}' | sort > expected
+awk '/^[0-9][0-9]:/ { print $1, $NF }' out | sort | cmp - expected
+
 echo 'trip-0,03:00:00,03:00:00,stop-1,40' >> feed/stop_times.txt
 code=0
 "$PROGRAM" check feed > out || code=$?
 test "$code" = 1
 grep -q "^stop_times.txt:$((trips * 40 + 2)): error: time runs backward" out
 test "$(tail -n 1 out)" = '1 error, 0 warnings'
+
+# However many errors there are, both commands print them all. Each trip's first stop is now unknown.
+sed 's/^stop-0,/moved,/' feed/stops.txt > renamed
+mv renamed feed/stops.txt
+code=0
+"$PROGRAM" check feed > out || code=$?
+test "$code" = 1
+test "$(grep -c ': error: ' out)" = "$((trips + 1))"
+code=0
+"$PROGRAM" departures feed moved 2027-01-15 > /dev/null 2> err || code=$?
+test "$code" = 1
+grep ': error: ' out > expected
+grep ': error: ' err | cmp - expected

@@ -47,3 +47,9 @@ expect_text err 'no such file or folder'
 
 expect_exit 0 "$PROGRAM" --help
 expect_text out usage
+
+# A file that links to somewhere outside the feed's folder is refused.
+mv feed/stops.txt outside.txt
+ln -s ../outside.txt feed/stops.txt
+expect_exit 2 "$PROGRAM" check feed
+expect_text err stops.txt

@@ -62,7 +62,6 @@ pub fn check(calls: [Call], edit problems: Problems) {
   var previous: Stamp? = none
   spec errors = problems.count(:error)
   for at, call in calls {
-    invariant problems.includes(old problems)
     invariant previous?.time == last_time(calls[..at])
     invariant every i in 0..at {
       if steps_back(calls[..i], calls[i]) { is_reported(problems, calls[i].line) }

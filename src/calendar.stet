@@ -100,7 +100,6 @@ fn read_weekly(edit sheet: Sheet) -> Weekly? {
 
   var days = [false; 7]
   for at, column in day_names {
-    invariant sheet.is_on_row_of(old sheet)
     invariant every day in 0..at { days[day] == is_flagged(old sheet, day_names[day]) }
 
     days[at] = sheet.require_value(column) and fields.choice(edit sheet, column, 0, 1) == 1

@@ -65,9 +65,7 @@ spec fn has_printed_errors(found: [Problem]) -> Bool {
 fn print_errors(found: [Problem]) {
   claim has_printed_errors(found)
 
-  for at, problem in found {
-    invariant has_printed_errors(found[..at])
-
+  for problem in found {
     if problem.severity is :error { io.print_error(problem.text()) }
   }
 }

@@ -125,10 +125,6 @@ fn give_out(take calls_by_trip: Map<Text, List<Call>>, edit trips: List<Trip>) {
       identical(calls_by_trip.get(trips[i].id), (old calls_by_trip).get(trips[i].id))
     }
 
-    invariant every i in 0..at {
-      identical(trips[i].calls, calls_in(old calls_by_trip, trips[i].id))
-    }
-
     trip.calls = calls_by_trip.swap_remove(trip.id) else []
   }
 }

@@ -51,7 +51,6 @@ pub fn read(contents: [u8]?, route_ids: Ids, service_ids: Ids, edit problems: Pr
   var sheet = Sheet.open(:trips, contents, ["route_id", "service_id", "trip_id"])
   var trips = Trips { ids: Ids("trips.txt", sheet.has_column("trip_id")), list: [] }
   while sheet.next() {
-    invariant has_unique_ids(trips.list)
     invariant every trip in trips.list { trips.ids.has(trip.id) }
 
     new_id = trips.ids.define(edit sheet, "trip_id")

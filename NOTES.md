@@ -30,6 +30,7 @@
 - A bad time counts as no time, and a bad weekday flag as 0. A weekly pattern with a bad date, a bad
   exception, and a stop time with no trip_id or no usable stop_sequence are left out. All are errors.
 - A missing file or ID column is one error, and the references to it aren't reported as well.
+  But if just one of the calendar files is missing or empty, references are checked against the other.
 - Each step back in time is one error, on the line of the time that comes later in the trip. Equal
   times are fine.
 - Hours have one to three digits. A trip's first and last stops need a time.
@@ -38,7 +39,8 @@
   date removed from a service that has no weekly pattern.
 - Route types 100 to 1799, the extended ones, are accepted. Columns that the program doesn't know are
   ignored, and `check` names the .txt files that it didn't read.
-- Departures at the same time keep the order of trips.txt.
+- Departures at the same time keep the order of trips.txt. An untimed stop with no time before it
+  is listed just after its trip's next time.
 - "To" is the stop's headsign, or else the trip's, or else the name of the trip's last stop.
 - A clock time on the other side of a clock change from the service date's noon has its zone's
   letters, as in `01:10:00 EST +1 day`. stop_timezone is checked, but doesn't change what's shown.

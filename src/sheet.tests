@@ -110,3 +110,14 @@ test "a row of any length is read" {
   long = "x".repeat(2 << 20)
   expect read_all("a,c,b\n1,\"{long},\",2\n3,,4\n") == ["2 1|2", "3 3|4"]
 }
+
+test "a CR between quotes is a line break, in a row or in the header" {
+  expect read_all("a,b\n1,\"x\r2,y\"\n")
+    == ["2 1|x\r2,y", "stops.txt:2: error: a quoted value has a CR in it"]
+  expect read_all("a,\"b\r1,x\"") == ["stops.txt:1: error: a quoted value has a CR in it"]
+}
+
+test "an empty quoted value isn't a blank line" {
+  expect read_all("a,b\n\"\"\n")
+    .has("stops.txt:2: error: the row has 1 value, but the header has 2")
+}

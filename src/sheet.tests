@@ -121,3 +121,24 @@ test "an empty quoted value isn't a blank line" {
   expect read_all("a,b\n\"\"\n")
     .has("stops.txt:2: error: the row has 1 value, but the header has 2")
 }
+
+table Piece       | text: Str {
+  letter          | "x"
+  space           | " "
+  comma           | ","
+  quote           | "\""
+  opening_quote   | "x,\""
+  line_feed       | "\n"
+  carriage_return | "\r"
+}
+
+type Pieces = List<Piece> where it.size <= 8
+
+test "a file with no errors has a row for each line that isn't blank" (pieces: Pieces) {
+  contents = "a,{each("b\n", "")}" + pieces.map(piece => piece.text).join("")
+  var sheet = Sheet.open(:stops, contents, ["a"]), rows = 0
+  while sheet.next() { rows += 1 }
+
+  lines = contents.replace("\r", "\n").lines().count(line => not line.is_blank())
+  expect rows == lines - 1 or sheet.problems.count(:error) > 0
+}

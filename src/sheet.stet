@@ -32,7 +32,10 @@ pub fn Sheet.open(file: File, contents: [u8]?, required_columns: [Str]) -> Sheet
   var sheet = Sheet { file, rest: contents else [], reader }
   if contents is none { return sheet }
   match sheet.advance() {
-    :row => sheet.use_header(required_columns)
+    :row => {
+      sheet.check_line_breaks()
+      sheet.use_header(required_columns)
+    }
     :invalid(reason) => {
       sheet.error("the header isn't valid CSV: {reason.message()}")
       if sheet.is_legible_header(required_columns) { sheet.use_header(required_columns) }
@@ -74,16 +77,27 @@ pub fn Sheet.next(edit self) -> Bool {
   match @advance() {
     :need_input => return false
     :invalid(reason) => @error("the row isn't valid CSV: {reason.message()}")
-    :row => if @cells.size != @columns.size {
-      values = @cells.size.with_noun("value", "values")
-      @error("the row has {values}, but the header has {@columns.size}")
+    :row => {
+      if @cells.size != @columns.size {
+        values = @cells.size.with_noun("value", "values")
+        @error("the row has {values}, but the header has {@columns.size}")
+      }
+
+      @check_line_breaks()
     }
   }
 
-  // CSV allows these, but GTFS doesn't.
-  if @cells.any(cell => cell.has('\n')) { @error("a quoted value runs over more than one line") }
   @warn_of_spaces()
   true
+}
+
+// CSV allows these between quotes, but GTFS doesn't.
+fn Sheet.check_line_breaks(edit self) {
+  if @cells.any(cell => cell.has('\n')) {
+    @error("a quoted value runs over more than one line")
+  } else if @cells.any(cell => cell.has('\r')) {
+    @error("a quoted value has a CR in it")
+  }
 }
 
 // Fills `cells` and `line` from the next row. Returns :need_input at the end of the file.
@@ -101,7 +115,8 @@ fn Sheet.advance(edit self) -> csv.LineResult {
 
     match step {
       :need_input => continue
-      :row if @reader.row is [only] and only.is_blank() and not only.has('\n') => continue
+      :row if @reader.row is [only] and only.is_blank() and not @reader.raw_lines().has('"') =>
+        continue
       :row => @cells = @reader.row
       :invalid(_) => @cells = split_at_commas(@reader.raw_lines())
     }

@@ -57,3 +57,15 @@ test "each step back is one error" {
     "T,4,S1,08:15:00,08:14:00",
   ]) == [3, 5, 5]
 }
+
+test "a stray quote hides nothing in a row that also has a quoted comma" {
+  expect problems_with(:stop_times, [
+    "stop_headsign,{stop_times_header},note",
+    ",T,1,S1,08:00:00,08:00:00,",
+    `"Harbor, Pier",T,2,S2,07:00:00,07:00:00,6" step`,
+  ])
+    == [
+      "stop_times.txt:3: error: the row isn't valid CSV: an unquoted cell contains a quote",
+      "stop_times.txt:3: error: time runs backward: arrival_time 07:00:00 is before departure_time 08:00:00 on line 2",
+    ]
+}

@@ -142,3 +142,19 @@ test "a file with no errors has a row for each line that isn't blank" (pieces: P
   lines = contents.replace("\r", "\n").lines().count(line => not line.is_blank())
   expect rows == lines - 1 or sheet.problems.count(:error) > 0
 }
+
+// A value starts with a letter, or its opening quote could pair up with a stray one.
+fn value_of(pieces: Pieces) -> Text {
+  "v{pieces.map(piece => piece.text.trim_chars("\n").trim_chars("\r")).join("")}".trim()
+}
+
+fn quoted(value: Str) -> Text { "\"{value.replace("\"", "\"\"")}\"" }
+
+test "damage to one value leaves the row's others as they were" (first: Pieces, last: Pieces) {
+  (a, b) = (value_of(first), value_of(last))
+  for damaged in [`"x`, `x"`, `x"y`, `"x"y`, `"x"y"`, `"`, ` "x,y" `, "x\r"] {
+    expect read_all("a,c,b\n{quoted(a)},{damaged},{quoted(b)}\n")[0] == "2 {a}|{b}"
+  }
+
+  expect read_all("a,b\r\r\n{quoted(a)},{quoted(b)}\r\r\n")[0] == "2 {a}|{b}"
+}

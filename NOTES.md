@@ -23,8 +23,9 @@
 - Where an ID, a column, or a service's exception for one date is repeated, that's an error, and the
   first counts. Stop times that share a stop_sequence are an error too, and keep their file order.
 - A row with bad quoting, bad UTF-8, an LF or a CR in a value or the wrong number of values is an
-  error, and is still read as well as it can be. A quoted value never runs on into a line that has
-  enough commas to be a row, so that line is checked as one.
+  error, and is still read. Its properly quoted values are kept whole, and any other ends at the
+  next comma. A quoted value never runs on into a line that has enough commas to be a row, so that
+  line is checked as one.
 - A header that isn't valid CSV is an error. Its file's rows are still read if the required columns
   can be made out. Lines end in LF or CR LF.
 - A bad time counts as no time, and a bad weekday flag as 0. A weekly pattern with a bad date, a bad

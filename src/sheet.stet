@@ -1,6 +1,7 @@
 // Reads one of a feed's CSV files a row at a time, and collects that file's problems.
 import csv
 import ./problems { File, Problems }
+import ./salvage
 
 pub type Sheet {
   pub readonly file: File,
@@ -118,7 +119,7 @@ fn Sheet.advance(edit self) -> csv.LineResult {
       :row if @reader.row is [only] and only.is_blank() and not @reader.raw_lines().has('"') =>
         continue
       :row => @cells = @reader.row
-      :invalid(_) => @cells = split_at_commas(@reader.raw_lines())
+      :invalid(_) => @cells = salvage.values(@reader.raw_lines())
     }
 
     @line = @reader.line
@@ -141,13 +142,6 @@ fn Sheet.read_line(edit self) -> csv.LineResult {
 
   @problems.error(@file, @lines_read, "the line isn't valid UTF-8")
   @reader.add_line(line.utf8_lossy())
-}
-
-fn split_at_commas(line: [u8]) -> List<Text> {
-  line.utf8_lossy()
-    .trim_prefix("\u{feff}")
-    .split(',')
-    .map(cell => copy cell.trim().trim_chars("\""))
 }
 
 // A feed that pads one value tends to pad them all, so this warns once for each file.

@@ -38,6 +38,10 @@ mv wrapped feed/stop_times.txt
 expect_exit 1 "$PROGRAM" check feed
 expect_text out 'stop_times.txt:3: error: time runs backward: arrival_time 01:10:00 is before departure_time 25:00:00 on line 2'
 
+# If the errors can't be printed, here since standard error is read-only, there's no timetable.
+expect_exit 2 sh -c '"$0" departures feed MARKET 2027-01-15 2< /dev/null' "$PROGRAM"
+test ! -s out
+
 mkdir empty
 expect_exit 1 "$PROGRAM" check empty
 expect_text out 'stops.txt: error: the file is missing'

@@ -54,11 +54,13 @@ fn check(folder: Path) -> u8 {
   if has_errors(loaded) { exit_feed_errors } else { 0 }
 }
 
+spec fn is_on_stderr(line: Str) -> Bool {
+  any Stderr.write(bytes) returned :done { bytes == "{line}\n".bytes }
+}
+
 spec fn has_printed_errors(found: [Problem]) -> Bool {
   every problem in found {
-    if problem.severity is :error {
-      any io.print_error(text) returned _ { text == problem.text() }
-    }
+    if problem.severity is :error { is_on_stderr(problem.text()) }
   }
 }
 

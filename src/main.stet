@@ -64,11 +64,18 @@ spec fn has_printed_errors(found: [Problem]) -> Bool {
   }
 }
 
+// Unlike `io.print_error`, this fails if the line is lost.
+fn print_to_stderr(line: Str) {
+  claim if succeeds { is_on_stderr(line) }
+
+  if Stderr.write("{line}\n") is :failed(reason) { fail io.error("standard error", reason) }
+}
+
 fn print_errors(found: [Problem]) {
-  claim has_printed_errors(found)
+  claim if succeeds { has_printed_errors(found) }
 
   for problem in found {
-    if problem.severity is :error { io.print_error(problem.text()) }
+    if problem.severity is :error { print_to_stderr(problem.text()) }
   }
 }
 
@@ -96,7 +103,7 @@ fn departures(folder: Path, stop_id: Str, date_text: Str) -> u8 {
     else return io.report(exit_trouble, "gtfs: stops.txt has no stop_id {stop_id}")
 
   io.with_stdout(add => add(text))
-  if left_out.frequencies_note(names) is some(note) { io.print_error(note) }
+  if left_out.frequencies_note(names) is some(note) { print_to_stderr(note) }
   if not has_errors(loaded) { return 0 }
   io.report(exit_feed_errors, "gtfs: the feed has errors, so this timetable may be wrong")
 }

@@ -1,4 +1,4 @@
-import ./samples { problems_with }
+import ./samples { file_of, problems_in, problems_with, sample }
 
 const header = "agency_id,agency_name,agency_url,agency_timezone"
 
@@ -32,4 +32,21 @@ test "several agencies need their own IDs and one time zone, and each route has 
       `agency.txt:4: error: agency_timezone "Europe/Oslo" isn't the first agency's`,
       "routes.txt:2: error: agency_id is missing",
     ]
+}
+
+fn problems_without_ids(agencies: Size) -> List<Text> {
+  var files = sample()
+  rows = "Metro,http://metro.example,UTC\n".repeat(agencies)
+  files[:agency] = file_of(["agency_name,agency_url,agency_timezone", rows])
+  files[:routes] = file_of(["route_id,route_short_name,route_type,agency_id", "R,10,3,A"])
+  problems_in(files)
+}
+
+test "several agencies with no ID column are one error, however many routes name one" {
+  expect problems_without_ids(2)
+    == ["agency.txt:1: error: the column agency_id is missing, and the feed has several agencies"]
+}
+
+test "a lone agency needs no ID column, so a route that names one is wrong" {
+  expect problems_without_ids(1) == [`routes.txt:2: error: agency_id "A" isn't in agency.txt`]
 }

@@ -111,3 +111,13 @@ test "a missing or empty calendar file hides no broken reference" {
   expect problems_in(files)
     .has(`trips.txt:2: error: service_id "SUN" isn't in calendar.txt or calendar_dates.txt`)
 }
+
+test "a calendar file that can't be read is one error, and no service is said to be missing" {
+  var files = sample()
+  files[:calendar_dates] = file_of([dates_header, "EXTRA,20270109,1", "WK,20270118,2"])
+  files[:trips] = file_of(["route_id,service_id,trip_id", "R,EXTRA,T"])
+  file: File = each(:calendar_dates, :calendar)
+  files[file] = files[file].replace("\n", "\r")
+  expect problems_in(files)
+    == ["{file.file_name}:1: error: the header isn't valid CSV: a CR isn't followed by an LF"]
+}

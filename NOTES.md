@@ -30,14 +30,15 @@
   can be made out. Lines end in LF or CR LF.
 - A bad time counts as no time, and a bad weekday flag as 0. A weekly pattern with a bad date, a bad
   exception, and a stop time with no trip_id or no usable stop_sequence are left out. All are errors.
-- A missing file or ID column is one error, and the references to it aren't reported as well.
-  But if just one of the calendar files is missing or empty, references are checked against the other.
+- A missing file or ID column, or a header that can't be made out, is one error, and the references
+  to it aren't reported as well. But if just one of the calendar files is missing or empty,
+  references are checked against the other. A lone agency needs no ID, but then no route may name one.
 - Each step back in time is one error, on the line of the time that comes later in the trip. Equal
   times are fine.
 - Hours have one to three digits. A trip's first and last stops need a time.
 - These are the only warnings, and only `check` prints them: spaces around values (which are
   dropped), a stop time with just one of its two times, a trip with fewer than two stop times, and a
-  date removed from a service that has no weekly pattern.
+  date removed from a service that isn't in calendar.txt.
 - Route types 100 to 1799, the extended ones, are accepted. Columns that the program doesn't know are
   ignored, and `check` names the .txt files that it didn't read.
 - Departures at the same time keep the order of trips.txt. An untimed stop with no time before it

@@ -14,6 +14,7 @@ pub fn read(contents: [u8]?, edit problems: Problems) -> Agencies {
   var sheet = Sheet.open(:agency, contents, required_columns)
   var agencies = Agencies { ids: Ids("agency.txt", sheet.has_header()), count: 0, zone: none }
   var lines_without_id = List<Int>()
+  header_line = sheet.line
   while sheet.next() {
     agencies.count += 1
     if sheet.text("agency_id").is_empty() {
@@ -31,7 +32,11 @@ pub fn read(contents: [u8]?, edit problems: Problems) -> Agencies {
     problems.error(:agency, none, "the file has no agencies")
   }
 
-  if agencies.count > 1 {
+  if agencies.count > 1 and not sheet.has_column("agency_id") {
+    message = "the column agency_id is missing, and the feed has several agencies"
+    problems.error(:agency, header_line, message)
+    agencies.ids = Ids("agency.txt", false)
+  } else if agencies.count > 1 {
     for line in lines_without_id {
       problems.error(:agency, line, "agency_id is missing, and the feed has several agencies")
     }

@@ -40,7 +40,7 @@ pub fn read(patterns: [u8]?, exceptions: [u8]?, edit problems: Problems) -> Cale
   var weeks = Sheet.open(:calendar, patterns, columns)
   var dates = Sheet.open(:calendar_dates, exceptions, ["service_id", "date", "exception_type"])
   is_readable =
-    (weeks.has_header() or dates.has_header()) and not lacks_ids(weeks) and not lacks_ids(dates)
+    not (weeks.is_empty and dates.is_empty) and not lacks_ids(weeks) and not lacks_ids(dates)
   ids = Ids("calendar.txt or calendar_dates.txt", is_readable)
 
   var calendar = Calendar { ids, services: Services() }
@@ -52,7 +52,7 @@ pub fn read(patterns: [u8]?, exceptions: [u8]?, edit problems: Problems) -> Cale
 }
 
 // Any service might be defined in such a file, so no reference can be called broken.
-fn lacks_ids(sheet: Sheet) -> Bool { sheet.has_header() and not sheet.has_column("service_id") }
+fn lacks_ids(sheet: Sheet) -> Bool { not sheet.is_empty and not sheet.has_column("service_id") }
 
 spec fn is_flagged(sheet: Sheet, column: Str) -> Bool {
   not sheet.text(column).is_empty() and fields.whole_number(sheet.text(column)) == 1
@@ -139,7 +139,7 @@ fn Calendar.read_exception(edit self, edit sheet: Sheet) {
   (some(date), some(exception)) = (when, kind) else return
   if not @services.add_exception(id, date, exception) {
     sheet.error("service_id \"{id}\" already has an exception on {date}")
-  } else if exception is :removed and not @services.has_pattern(id) {
+  } else if exception is :removed and @ids.is_readable and not @services.has_pattern(id) {
     // If the ID is misspelled, the service that was meant still runs.
     sheet.warn("service_id \"{id}\" has no weekly pattern to remove {date} from")
   }

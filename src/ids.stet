@@ -4,7 +4,7 @@ import ./sheet { Sheet }
 pub type Ids {
   source: Text,
   // If the file or its ID column is missing, that one error stands for every reference to it.
-  is_readable: Bool,
+  pub readonly is_readable: Bool,
   lines: Map<Text, Int> = Map(),
 }
 

@@ -9,6 +9,7 @@ pub data ExceptionRow { service_id: Text, date: Date, exception: Exception }
 // `patterns` and `exceptions` are all that was added, in the files' order.
 pub type Services {
   by_id: Map<Text, Service> = Map(),
+  ids_with_pattern: Set<Text> = Set(),
   pub readonly patterns: ProofOnly<List<PatternRow>> = proof_only([]),
   pub readonly exceptions: ProofOnly<List<ExceptionRow>> = proof_only([]),
 }
@@ -49,6 +50,7 @@ pub fn Services.add_pattern(edit self, service_id: Str, weekly: Weekly?) {
   claim @exceptions == old @exceptions
 
   @patterns = proof_only(@patterns + [PatternRow { service_id, weekly }])
+  @ids_with_pattern.add(service_id)
   if not @by_id.has(service_id) { @by_id[service_id] = Service(weekly) }
 }
 
@@ -67,9 +69,8 @@ pub fn Services.add_exception(
   @by_id.get_or_insert(service_id, Service(none)).add_exception(date, exception)
 }
 
-pub fn Services.has_pattern(self, service_id: Str) -> Bool {
-  @by_id.get(service_id)?.weekly is not none
-}
+// A pattern with a bad date counts.
+pub fn Services.has_pattern(self, service_id: Str) -> Bool { @ids_with_pattern.has(service_id) }
 
 pub fn Services.runs(self, service_id: Str, date: Date) -> Bool {
   claim result == @rows_say_runs(service_id, date)

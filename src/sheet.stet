@@ -5,7 +5,8 @@ import ./salvage
 
 pub type Sheet {
   pub readonly file: File,
-  pub readonly line: Int = 1,  // where the current row starts
+  pub readonly line: Int = 1,          // where the current row starts
+  pub readonly is_empty: Bool = true,  // the file is absent, or has only blank lines
   pub problems: Problems = Problems(),
   rest: [u8],
   lines_read: Int = 0,
@@ -32,7 +33,9 @@ pub fn Sheet.open(file: File, contents: [u8]?, required_columns: [Str]) -> Sheet
 
   var sheet = Sheet { file, rest: contents else [], reader }
   if contents is none { return sheet }
-  match sheet.advance() {
+  header = sheet.advance()
+  sheet.is_empty = header is :need_input
+  match header {
     :row => {
       sheet.check_line_breaks()
       sheet.use_header(required_columns)

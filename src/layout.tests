@@ -171,3 +171,11 @@ test "the feed isn't called idle if any of its trips runs" {
   files[:trips] = file_of(["route_id,service_id,trip_id", "R,NEVER,U", "R,WK,T"])
   expect printed(files, "S3", "2027-01-15").ends_with("\nNo departures.\n")
 }
+
+test "a direction mark in a stop's name is left out of the title, as it is in the table" {
+  var files = sample()
+  files[:stops] =
+    file_of(["stop_id,stop_name", "S1,שוק{each("\u{200e}", "\u{200f}", "\u{61c}")} 5"])
+  expect printed(files, "S1", "2027-01-15").lines()[0]
+    == "שוק 5 (S1), service date Friday 2027-01-15"
+}

@@ -1,5 +1,4 @@
 // Lays out a stop's timetable as text.
-import printf
 import time { Date }
 import unicode
 import zone { Zone }
@@ -39,7 +38,7 @@ pub fn stop_timetable(feed: Feed, stop_id: Str, date: Date) -> Text? {
   visits = timetable.visits(feed.trips, feed.calendar, stop_ids, date)
   day = day_names[date.weekday() - 1]
   weekday = day.first_bytes(1).upper_ascii() + day.last_bytes(day.size - 1)
-  title = printf.replace_control_chars("{stop.name} ({stop_id}), service date {weekday} {date}")
+  title = printable("{stop.name} ({stop_id}), service date {weekday} {date}")
   if visits.is_empty() { return "{title}\n\n{why_empty(feed, date)}\n" }
 
   // A feed with no valid zone has had an error for that. UTC gives clock times with no changes.
@@ -52,6 +51,9 @@ pub fn stop_timetable(feed: Feed, stop_id: Str, date: Date) -> Text? {
 
   "{title}\n\n{unicode.format_table(rows, [])}\n{totals(feed, visits)}\n"
 }
+
+// Makes text safe for a terminal in the same way as the table's cells.
+fn printable(take text: Text) -> Text { unicode.format_table([[text]], []).trim_suffix("\n") }
 
 fn why_empty(feed: Feed, date: Date) -> Str {
   if feed.trips.any(trip => feed.calendar.runs(trip.service_id, date)) { return "No departures." }

@@ -1,4 +1,5 @@
 // Reads agency.txt.
+import tzdata
 import zone { Zone }
 import ./fields
 import ./ids { Ids }
@@ -47,10 +48,10 @@ pub fn read(contents: [u8]?, edit problems: Problems) -> Agencies {
 }
 
 fn read_zone(edit sheet: Sheet, edit shared_zone: Zone?) {
-  own = fields.time_zone(edit sheet, "agency_timezone") else return
+  name = fields.zone_name(edit sheet, "agency_timezone") else return
   if shared_zone is none {
-    shared_zone = own
-  } else if shared_zone?.name() != own.name() {
-    sheet.error("agency_timezone \"{sheet.text("agency_timezone")}\" isn't the first agency's")
+    shared_zone = tzdata.load(name) else panic("tzdata loads each zone that it names")
+  } else if shared_zone?.name() != name {
+    sheet.error("agency_timezone \"{name}\" isn't the first agency's")
   }
 }

@@ -1,7 +1,6 @@
 // The kinds of value that several files have.
 import tzdata
 import url
-import zone { Zone }
 import ./sheet { Sheet }
 
 pub fn whole_number(text: Str) -> Int? { text.parse_digits(10) }
@@ -17,8 +16,15 @@ pub fn choice(edit sheet: Sheet, column: Str, low: Int, high: Int) -> Int? {
   none
 }
 
-pub fn time_zone(edit sheet: Sheet, column: Str) -> Zone? {
-  sheet.optional(column, "a time zone, such as Europe/Paris", name => tzdata.load(name))
+const zone_names: Set<Text> = Set.of(tzdata.names())
+
+// Returns just the name, since loading a zone is too slow to do for each row.
+pub fn zone_name(edit sheet: Sheet, column: Str) -> Text? {
+  sheet.optional(column, "a time zone, such as Europe/Paris", name => known_zone(name))
+}
+
+fn known_zone(name: Str) -> Text? {
+  if zone_names.has(name) { name } else { none }
 }
 
 pub fn check_url(edit sheet: Sheet, column: Str) {

@@ -54,7 +54,7 @@ fn read_stop(edit sheet: Sheet) -> Stop {
   if kind?.needs_parent else false { _ = sheet.require_value("parent_station") }
   _ = sheet.optional("stop_lat", "a latitude from -90 to 90", text => degrees(text, 90))
   _ = sheet.optional("stop_lon", "a longitude from -180 to 180", text => degrees(text, 180))
-  _ = fields.time_zone(edit sheet, "stop_timezone")
+  _ = fields.zone_name(edit sheet, "stop_timezone")
   _ = fields.choice(edit sheet, "wheelchair_boarding", 0, 2)
   fields.check_url(edit sheet, "stop_url")
   Stop {

@@ -14,6 +14,17 @@ many_stops() {
   ' "$example/stops.txt" > "$1/stops.txt"
 }
 
+# Makes the feed $1, with a shuttle that calls at a platform 100,000 times, each at the time $2.
+shuttle() {
+  cp -R "$example" "$1"
+  echo '10,WEEKDAY,shuttle,' >> "$1/trips.txt"
+  awk -v time="$2" 'BEGIN {
+    print "shuttle,08:00:00,08:00:00,HARBOR,0"
+    for (n = 1; n <= 100000; n++) print "shuttle," time "," time ",C1," n
+    print "shuttle,10:00:00,10:00:00,HARBOR," n
+  }' >> "$1/stop_times.txt"
+}
+
 # Sets `seconds` to the time that a timetable from the feed $1 takes.
 time_feed() {
   start=$(date +%s)
@@ -36,3 +47,9 @@ many_stops plain 1000000 stop_desc
 set_limit_by plain
 many_stops zones 1000000 stop_timezone
 expect_within_limit zones
+
+shuttle timed 09:00:00
+set_limit_by timed
+shuttle untimed ''
+expect_within_limit untimed
+test "$(grep -c 'shuttle  *after 08:00:00; before 10:00:00$' out)" = 100000

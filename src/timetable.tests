@@ -1,3 +1,4 @@
+import tasks
 import ./feed
 import ./samples { file_of, sample, stop_times_header }
 
@@ -51,4 +52,32 @@ test "an untimed stop lies between its trip's nearest times" {
 test "an untimed first stop goes by its trip's next time" {
   expect visits_on(4, ["A,1,S2,,", "A,2,S1,0:00:20,", "B,1,S2,,0:00:10", "C,1,S2,,0:00:30"])
     == [("B", :at(10)), ("A", :between(none, 20)), ("C", :at(30))]
+}
+
+test "a long trip is listed quickly, however its untimed stops lie" {
+  // For each stretch of 50,000 calls, whether they're timed, and whether they're at S2.
+  stretches: List<(Bool, Bool)> = each(
+    [(false, true)],
+    [(true, true)],
+    [(false, false), (false, true)],
+    [(false, true), (false, false)],
+    [(true, false), (false, true), (true, true)],
+  )
+  var loaded = feed.read(sample()), calls = List<Call>()
+  for (is_timed, is_here) in stretches {
+    time: ServiceTime? = if is_timed { 3600 } else { none }
+    stop_id: Text = if is_here { "S2" } else { "S1" }
+    calls.grow_by(50_000, Call { line: 2, sequence: 0, stop_id, arrival: time, departure: time })
+  }
+
+  loaded.trips[0].calls = calls
+  count = tasks.isolated(limits: tasks.Limits { cpu: :total(2s) }, () => {
+    visits(loaded.trips, loaded.calendar, Set.of(["S2"]), Date {
+      year: 2027,
+      month: 1,
+      day: 4,
+    }).size
+  })
+
+  expect count == 50_000 * stretches.count(((_, is_here)) => is_here)
 }

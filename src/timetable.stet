@@ -66,6 +66,7 @@ pub fn visits(trips: [Trip], calendar: Calendar, stop_ids: Set<Text>, date: Date
   var found = List<Visit>()
   for t, trip in trips {
     if not calendar.runs(trip.service_id, date) { continue }
+    whens = timings(trip.calls)
     for c, call in trip.calls {
       invariant every visit in found {
         (visit.trip < t or (visit.trip == t and visit.call < c))
@@ -80,23 +81,37 @@ pub fn visits(trips: [Trip], calendar: Calendar, stop_ids: Set<Text>, date: Date
         }
       }
 
-      if stop_ids.has(call.stop_id) {
-        found.push(Visit { trip: t, call: c, when: timing(trip.calls, c) })
-      }
+      if stop_ids.has(call.stop_id) { found.push(Visit { trip: t, call: c, when: whens[c] }) }
     }
   }
 
   found.sorted_by(visit => rank(visit.when))
 }
 
-fn timing(calls: [Call], at: Size) -> When {
-  require at < calls.size
-  claim has_time_of(result, calls[at])
+fn timings(calls: [Call]) -> List<When> {
+  claim result.size == calls.size
+  claim every at, call in calls { has_time_of(result[at], call) }
 
-  if calls[at].leaves() is some(time) { return :at(time) }
-  earlier = calls[..at].last_where(call => call.leaves() is not none)
-  later = calls[at..].first_where(call => call.arrives() is not none)
-  :between(earlier?.leaves(), later?.arrives())
+  var found = List<When>()
+  for at, call in calls {
+    if call.leaves() is some(time) {
+      found.push(:at(time))
+      continue
+    }
+
+    // A run of untimed calls looks ahead just once.
+    found.push(match found.last() {
+      none => :between(none, first_time(calls[at..]))
+      some(:at(earlier)) => :between(earlier, first_time(calls[at..]))
+      some(:between(earlier, later)) => :between(earlier, later)
+    })
+  }
+
+  found
+}
+
+fn first_time(calls: [Call]) -> ServiceTime? {
+  calls.first_where(call => call.arrives() is not none)?.arrives()
 }
 
 // An untimed call goes just after the time at which its trip was last seen.

@@ -85,6 +85,9 @@ fn departures(folder: Path, stop_id: Str, date_text: Str) -> u8 {
     last feed.read returned loaded and has_printed_errors(loaded.problems.found)
   }
 
+  // Nor is one printed in any other way.
+  claim never uses Stdout except [io.with_stdout, cli.report]
+
   claim if succeeds {
     io.with_stdout never called
       or (last feed.read returned loaded and result == exit_code_for(loaded))

@@ -4,8 +4,27 @@
 - **Does a trip that only sets down at a stop belong in its timetable?** The spec asks for
   "departures", but also says that a trip appears exactly when its service runs. So a trip's last
   stop, and a stop with no pickup, are listed with a note, and aren't counted as departures.
+  They're listed at their departure_time, though arrival_time might serve better.
 - **Should a feed with errors get a timetable?** It does, from what could be read. The errors are
   printed too, and the exit code is 1.
+- **Should `departures` say when a feed looks incomplete?** It's silent, and exits with 0, if
+  stop_times.txt is cut off between two rows, or if calendar_dates.txt is misnamed and no trip
+  depends on it alone. Only `check` warns of trips with no stop times, and names unread .txt files.
+  A feed with an agency and no other rows passes both. These could be errors.
+- **Is one error enough where a row can't be told apart or put in order?** In these cases, rules 4
+  and 5 hold only once the reported error has been mended. To do better, the program has to guess.
+  - A stop time with a bad stop_sequence, such as `3.0`, is left out. Its times aren't compared with
+    its trip's, and its neighbor may be taken for the trip's first or last stop. Those that share a
+    stop_sequence are compared only in the file's order.
+  - Rows that are separated by a CR alone are read as one line. A CR could end a line instead.
+  - Rows with too few values, between two stray quotes, are read as one value. Ending each value at
+    its line would show them, but would give a real two-line value extra errors, as one with many
+    commas already gets.
+  - A badly quoted value with a comma of its own, such as `"The "Old" Pier, North"`, shifts the rest
+    of its row.
+- **Should more values be checked?** A tab or a NUL inside a value passes. So does anything in the
+  columns that aren't read, such as agency_lang, continuous_pickup and shape_dist_traveled.
+- **Should an entrance or a boarding area get its parent's timetable?** It gets "No departures".
 
 ## Rules that must always hold
 1. A trip is on my stop's timetable exactly when its service runs that date, once for each time that

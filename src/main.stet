@@ -20,6 +20,7 @@ Options is cli.Cli { command as "COMMAND" }
 
 const exit_feed_errors: u8 = 1
 const exit_trouble: u8 = 2
+const exit_closed_pipe: u8 = 141
 
 fn read_files(folder: Path, names: [Text]) -> Files {
   var files = Files()
@@ -120,5 +121,7 @@ fn run(command: Command) -> u8 {
 
 fn main() -> u8 {
   options = cli.read<Options>("gtfs") catch e { return cli.report(e) }
-  run(options.command) catch e { io.report(exit_trouble, "gtfs: {e}") }
+  run(options.command) catch e {
+    if e.reason is :closed { exit_closed_pipe } else { io.report(exit_trouble, "gtfs: {e}") }
+  }
 }

@@ -52,3 +52,7 @@ code=0
 test "$code" = 1
 grep ': error: ' out > expected
 grep ': error: ' err | cmp - expected
+
+# A reader of the errors that goes away ends the tool with 141, as a reader of its output does.
+{ "$PROGRAM" departures feed moved 2027-01-15 2>&1 || echo $? > code; } | head -n 1 > /dev/null
+test "$(cat code)" = 141

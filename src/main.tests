@@ -1,5 +1,5 @@
 // These tests run the real main on a simulated machine.
-import server/scenarios { CommandResult, run_command, start_command, write_file }
+import server/scenarios { CommandResult, read_file, run_command, start_command, write_file }
 import ./problems { File }
 import ./samples { file_of, sample, sample_lines, stop_times_header }
 
@@ -186,5 +186,61 @@ test "a stop's ID is matched exactly, and may start with a dash" with scenarios 
     expect run_command("departures feed -- -s1 2027-01-15")
       == CommandResult { stdout: "Lower (-s1), service date Friday 2027-01-15\n\nNo departures.\n" }
     expect run_command("departures feed s1 2027-01-15").exit_code == 2
+  })
+}
+
+const night_owl: [(Str, [u8])] = embed "../examples/night-owl/"
+
+// As `with_tool`, but `feed` is a copy of examples/night-owl.
+fn with_night_owl(scene: fn()) {
+  scenarios.run(main, autostart: false, () => {
+    for (name, contents) in night_owl { write_file("feed/{name}", contents) }
+    scene()
+  })
+}
+
+fn lines_of(name: Str) -> List<Text> {
+  contents = read_file("feed/{name}") else panic("the feed has that file")
+  contents.lines().map(line => copy line)
+}
+
+fn keep_first_lines(name: Str, count: Size) {
+  write_file("feed/{name}", file_of(lines_of(name)[..count]))
+}
+
+test "a trip that's cut from stop_times.txt is an error, whatever dates it runs on" with scenarios {
+  with_night_owl(() => {
+    keep_first_lines("stop_times.txt", each(8, 7))
+    errors = """
+      trips.txt:4: error: trip_id "inbound" has fewer than two stop times
+      trips.txt:5: error: trip_id "late" has fewer than two stop times
+      trips.txt:6: error: trip_id "holiday" has fewer than two stop times
+
+      """
+    stdout = """
+      Market Street (MARKET), service date Friday 2027-01-15
+
+      Time      Clock            Route  To      Trip   Notes
+      06:12:00  06:12:00         10     Harbor  early
+      25:10:00  01:10:00 +1 day  N1     Harbor  owl
+
+      2 departures
+
+      """
+    expect run_command("departures feed MARKET 2027-01-15")
+      == CommandResult { exit_code: 1, stdout, stderr: errors + caution }
+    expect run_command("check feed")
+      == CommandResult { exit_code: 1, stdout: "{errors}3 errors, 0 warnings\n" }
+  })
+}
+
+test "a feed with no trips is an error" with scenarios {
+  with_night_owl(() => {
+    for name in ["trips.txt", "stop_times.txt"] { keep_first_lines(name, 1) }
+    report = "trips.txt: error: the file has no trips\n"
+    expect run_command("check feed")
+      == CommandResult { exit_code: 1, stdout: "{report}1 error, 0 warnings\n" }
+    outcome = run_command("departures feed MARKET 2027-01-15")
+    expect outcome.exit_code == 1 and outcome.stderr == report + caution
   })
 }

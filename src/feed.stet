@@ -20,8 +20,14 @@ pub data Feed {
   problems: Problems,
 }
 
+// There are trips, and each has at least two stop times.
+pub spec fn Feed.has_whole_trips(self) -> Bool {
+  @trips.size > 0 and every trip in @trips { trip.calls.size >= 2 }
+}
+
 pub fn read(files: Files) -> Feed {
   claim every trip in result.trips { stop_times.is_checked(trip.calls, result.problems) }
+  claim result.has_whole_trips() or result.problems.has_error()
 
   var problems = Problems()
   check_presence(files, edit problems)

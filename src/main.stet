@@ -36,7 +36,7 @@ fn read_files(folder: Path, names: [Text]) -> Files {
 fn has_errors(feed: Feed) -> Bool { feed.problems.count(:error) > 0 }
 
 spec fn exit_code_for(feed: Feed) -> Int {
-  if any problem in feed.problems.found { problem.severity is :error } { 1 } else { 0 }
+  if feed.problems.has_error() { 1 } else { 0 }
 }
 
 fn check(folder: Path) -> u8 {
@@ -92,6 +92,11 @@ fn departures(folder: Path, stop_id: Str, date_text: Str) -> u8 {
   claim if succeeds {
     io.with_stdout never called
       or (last feed.read returned loaded and result == exit_code_for(loaded))
+  }
+
+  // A timetable that looks sound never comes from a feed that has lost a trip's stop times.
+  claim if succeeds and result == 0 {
+    io.with_stdout never called or (last feed.read returned loaded and loaded.has_whole_trips())
   }
 
   date = Date.parse(date_text)

@@ -30,6 +30,10 @@ pub spec fn Problems.includes(self, other: Problems) -> Bool {
   every problem in other.found { @found.has(problem) }
 }
 
+pub spec fn Problems.has_error(self) -> Bool {
+  any problem in @found { problem.severity is :error }
+}
+
 pub fn Problems.new() -> Problems { Problems {} }
 
 pub fn Problems.error(edit self, file: File, line: Int?, take message: Text) {

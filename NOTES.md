@@ -8,9 +8,8 @@
 - **Should a feed with errors get a timetable?** It does, from what could be read. The errors are
   printed too, and the exit code is 1.
 - **Should `departures` say when a feed looks incomplete?** It's silent, and exits with 0, if
-  stop_times.txt is cut off between two rows, or if calendar_dates.txt is misnamed and no trip
-  depends on it alone. Only `check` warns of trips with no stop times, and names unread .txt files.
-  A feed with an agency and no other rows passes both. These could be errors.
+  calendar_dates.txt is misnamed and no trip depends on it alone. Only `check` names unread .txt
+  files.
 - **Is one error enough where a row can't be told apart or put in order?** In these cases, rules 4
   and 5 hold only once the reported error has been mended. To do better, the program has to guess.
   - A stop time with a bad stop_sequence, such as `3.0`, is left out. Its times aren't compared with
@@ -37,6 +36,8 @@
 5. A bad value or a broken reference is reported with its file and its true line, and doesn't hide
    the problems in other rows.
 6. I never get a timetable from a feed with errors without being told so.
+7. I never get a timetable with exit code 0 from a feed that has a trip with fewer than two stop
+   times.
 
 ## Other rules
 - Where an ID, a column, or a service's exception for one date is repeated, that's an error, and the
@@ -52,12 +53,17 @@
 - A missing file or ID column, or a header that can't be made out, is one error, and the references
   to it aren't reported as well. But if just one of the calendar files is missing or empty,
   references are checked against the other. A lone agency needs no ID, but then no route may name one.
+- A trip with fewer than two usable stop times is an error on its line of trips.txt, whatever dates
+  it runs on. If stop_times.txt, or its trip_id or stop_sequence column, is missing, that one error
+  stands for every trip.
+- A trips.txt with a usable header and no rows gets "the file has no trips". A header is usable if
+  its file's rows would be read, even if it lacks a column. A bad row still counts as a row.
 - Each step back in time is one error, on the line of the time that comes later in the trip. Equal
   times are fine.
 - Hours have one to three digits. A trip's first and last stops need a time.
 - These are the only warnings, and only `check` prints them: spaces around values (which are
-  dropped), a stop time with just one of its two times, a trip with fewer than two stop times, and a
-  date removed from a service that isn't in calendar.txt.
+  dropped), a stop time with just one of its two times, and a date removed from a service that isn't
+  in calendar.txt.
 - Route types 100 to 1799, the extended ones, are accepted. Columns that the program doesn't know are
   ignored, and `check` names the .txt files that it didn't read.
 - Departures at the same time keep the order of trips.txt. An untimed stop with no time before it

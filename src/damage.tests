@@ -118,7 +118,7 @@ fn Written.add_intact(edit self, file: File, id: Str, fault: Fault, sequence: In
   @contents.extend(row.replace("#", key).replace("@", "{hour}:00:00"))
   if error is some(message) { @planted.push((line, "error: {message}")) }
   if file is :trips {
-    @planted.push((line, "warning: trip_id \"{id}\" has fewer than two stop times"))
+    @planted.push((line, "error: trip_id \"{id}\" has fewer than two stop times"))
   }
 
   if file is :stop_times {

@@ -49,6 +49,8 @@ pub fn read(files: Files) -> Feed {
 }
 
 fn check_presence(files: Files, edit problems: Problems) {
+  claim (files.has(:trips) and files.has(:stop_times)) or problems.has_error()
+
   for file in File.all {
     if files.has(file) { continue }
     match file {

@@ -141,7 +141,7 @@ test "a timetable comes with every error, even one that has no line, and no warn
   with_tool(() => {
     write_file("feed/agency.txt", "")
     add_row(:stops, "S4,,,0")
-    add_row(:trips, "R,WK,U")
+    add_row(:calendar_dates, "X,20270115,2")
     errors = """
       agency.txt: error: the file is empty
       stops.txt:5: error: stop_name is missing
@@ -158,13 +158,12 @@ test "warnings alone exit with 0, and only check prints them" with scenarios {
     add_row(:stops, "S4, Fourth,0,0")
     add_row(:calendar_dates, "X,20270115,2")
     add_row(:trips, "R,WK,U")
-    add_row(:stop_times, "U,1,S3,09:00:00,")
+    add_row(:stop_times, "U,1,S3,09:00:00,\nU,2,S2,09:10:00,09:10:00")
     stdout = """
       stops.txt:5: warning: spaces around values are ignored, here and in the rest of the file
       calendar_dates.txt:3: warning: service_id "X" has no weekly pattern to remove 2027-01-15 from
-      trips.txt:3: warning: trip_id "U" has fewer than two stop times
       stop_times.txt:4: warning: only one of arrival_time and departure_time is given, so it stands for both
-      0 errors, 4 warnings
+      0 errors, 3 warnings
 
       """
     expect run_command("check feed") == CommandResult { stdout }

@@ -25,8 +25,21 @@ pub spec fn Sheet.is_on_row_of(self, other: Sheet) -> Bool {
     and identical(@cells, other.cells)
 }
 
+// It's the same sheet as `earlier`, with the same header, and has lost none of its problems.
+pub spec fn Sheet.follows(self, earlier: Sheet) -> Bool {
+  identical(@columns, earlier.columns)
+    and identical(@missing_columns, earlier.missing_columns)
+    and @problems.includes(earlier.problems)
+}
+
+spec fn Sheet.has_all(self, required_columns: [Str]) -> Bool {
+  @missing_columns.is_empty() and every column in required_columns { @has_column(column) }
+}
+
 // Reads the header. A file that's absent, or has no usable header, has no rows.
 pub fn Sheet.open(file: File, contents: [u8]?, required_columns: [Str]) -> Sheet {
+  claim contents is none or result.problems.has_error() or result.has_all(required_columns)
+
   var reader = csv.line_reader(',')
   reader.reread_after_error = true
   reader.max_row_bytes = Size.largest()
@@ -58,16 +71,24 @@ fn Sheet.is_legible_header(self, required_columns: [Str]) -> Bool {
 }
 
 fn Sheet.use_header(edit self, required_columns: [Str]) {
+  proved require @missing_columns.is_empty()
+  claim @problems.has_error() or @has_all(required_columns)
+  claim @problems.includes(old @problems)
+
   @columns = @cells.map(cell => copy cell.trim())
   @warn_of_spaces()
 
   var seen = Set<Text>()
   for column in copy @columns {
+    invariant every name in seen { @has_column(name) }
+
     if seen.has(column) and not column.is_empty() { @error("the column {column} is repeated") }
     seen.add(column)
   }
 
-  for column in required_columns {
+  for at, column in required_columns {
+    invariant @problems.has_error() or @has_all(required_columns[..at])
+
     if seen.has(column) { continue }
     @error("the column {column} is missing")
     @missing_columns.push(column)
@@ -77,6 +98,8 @@ fn Sheet.use_header(edit self, required_columns: [Str]) {
 // Moves to the next row, or returns false at the end. A damaged row is reported and then read as
 // well as it can be, so that its times are still checked and its ID can still be referred to.
 pub fn Sheet.next(edit self) -> Bool {
+  claim @follows(old self)
+
   if not @has_header() { return false }
   match @advance() {
     :need_input => return false

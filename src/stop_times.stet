@@ -20,6 +20,10 @@ const required_columns: [Str] = [
 pub fn read(contents: [u8]?, stops: Stops, edit trips: Trips, edit problems: Problems) {
   proved require has_unique_ids(trips.list)
   claim every trip in trips.list { is_checked(trip.calls, problems) }
+  claim contents is none
+    or problems.has_error()
+    or every trip in trips.list { trip.calls.size >= 2 }
+  claim trips.list.size == (old trips).list.size and problems.includes(old problems)
 
   // No row is skipped.
   claim before Sheet.next(_) { read_row.calls.size == Sheet.next.calls.size }
@@ -37,7 +41,7 @@ pub fn read(contents: [u8]?, stops: Stops, edit trips: Trips, edit problems: Pro
   problems.add_all(sheet.problems)
   assemble_trips(grouping, edit trips.list, edit problems)
   if sheet.has_column("trip_id") and sheet.has_column("stop_sequence") {
-    warn_of_short_trips(trips.list, edit problems)
+    check_lengths(trips.list, edit problems)
   }
 }
 
@@ -141,12 +145,13 @@ fn check_trips(calls_by_trip: Map<Text, List<Call>>, edit problems: Problems) {
   }
 }
 
-fn warn_of_short_trips(trips: [Trip], edit problems: Problems) {
+fn check_lengths(trips: [Trip], edit problems: Problems) {
+  claim problems.has_error() or every trip in trips { trip.calls.size >= 2 }
   claim problems.includes(old problems)
 
   for trip in trips {
     if trip.calls.size < 2 {
-      problems.warn(:trips, trip.line, "trip_id \"{trip.id}\" has fewer than two stop times")
+      problems.error(:trips, trip.line, "trip_id \"{trip.id}\" has fewer than two stop times")
     }
   }
 }

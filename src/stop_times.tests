@@ -38,9 +38,9 @@ test "a trip needs times at both ends, and its own sequence number for each stop
   ]
 }
 
-test "a trip that goes nowhere gets a warning" {
+test "a trip that goes nowhere is an error" {
   expect problems_of([each("", "T,1,S1,08:00:00,08:00:00")])
-    == [`trips.txt:2: warning: trip_id "T" has fewer than two stop times`]
+    == [`trips.txt:2: error: trip_id "T" has fewer than two stop times`]
 }
 
 test "a trip can't call at a whole station" {

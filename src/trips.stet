@@ -47,12 +47,20 @@ pub spec fn has_unique_ids(trips: [Trip]) -> Bool {
 // The trips have no calls until stop_times.txt is read.
 pub fn read(contents: [u8]?, route_ids: Ids, service_ids: Ids, edit problems: Problems) -> Trips {
   claim has_unique_ids(result.list)
+  claim contents is none or result.list.size > 0 or problems.has_error()
+  claim problems.includes(old problems)
 
   var sheet = Sheet.open(:trips, contents, ["route_id", "service_id", "trip_id"])
   var trips = Trips { ids: Ids("trips.txt", sheet.has_column("trip_id")), list: [] }
+  spec opened = sheet
+  var has_rows = false
   while sheet.next() {
     invariant every trip in trips.list { trips.ids.has(trip.id) }
+    invariant sheet.follows(opened)
+    invariant trips.list.size > 0 or sheet.problems.has_error() or not has_rows
+    invariant has_rows or every id: Text { not trips.ids.has(id) }
 
+    has_rows = true
     new_id = trips.ids.define(edit sheet, "trip_id")
     route_ids.check_reference(edit sheet, "route_id")
     service_ids.check_reference(edit sheet, "service_id")
@@ -71,5 +79,6 @@ pub fn read(contents: [u8]?, route_ids: Ids, service_ids: Ids, edit problems: Pr
   }
 
   problems.add_all(sheet.problems)
+  if sheet.has_header() and not has_rows { problems.error(:trips, none, "the file has no trips") }
   trips
 }

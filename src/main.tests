@@ -1,5 +1,7 @@
 // These tests run the real main on a simulated machine.
-import server/scenarios { CommandResult, read_file, run_command, start_command, write_file }
+import server/scenarios {
+  CommandResult, read_file, remove_file, run_command, start_command, write_file,
+}
 import ./problems { File }
 import ./samples { file_of, sample, sample_lines, stop_times_header }
 
@@ -241,5 +243,71 @@ test "a feed with no trips is an error" with scenarios {
       == CommandResult { exit_code: 1, stdout: "{report}1 error, 0 warnings\n" }
     outcome = run_command("departures feed MARKET 2027-01-15")
     expect outcome.exit_code == 1 and outcome.stderr == report + caution
+  })
+}
+
+fn move_file(name: Str, new_name: Str) {
+  write_file("feed/{new_name}", file_of(lines_of(name)))
+  remove_file("feed/{name}")
+}
+
+// Leaves no trip that depends on calendar_dates.txt alone.
+fn remove_holiday() {
+  for name in ["calendar_dates.txt", "trips.txt", "stop_times.txt"] {
+    kept = lines_of(name).filter(line => not line.lower_ascii().contains("holiday"))
+    write_file("feed/{name}", file_of(kept))
+  }
+}
+
+test "a misnamed calendar file is an error, and isn't read" with scenarios {
+  with_night_owl(() => {
+    remove_holiday()
+    move_file("calendar_dates.txt", "Calendar_Dates.txt")
+    report =
+      "calendar_dates.txt: error: the file is missing, but the folder has \"Calendar_Dates.txt\"\n"
+    stdout = """
+      Market Street (MARKET), service date Monday 2027-01-18
+
+      Time      Clock            Route  To               Trip     Notes
+      06:12:00  06:12:00         10     Harbor           early
+      untimed                    10     Central Station  inbound  after 17:00:00; before 17:25:00
+      23:50:00  23:50:00         10     Harbor           late
+      25:10:00  01:10:00 +1 day  N1     Harbor           owl
+
+      4 departures
+
+      """
+    expect run_command("departures feed MARKET 2027-01-18")
+      == CommandResult { exit_code: 1, stdout, stderr: report + caution }
+  })
+}
+
+test "each misnamed file is an error, unless the rightly named one is there" with scenarios {
+  with_night_owl(() => {
+    remove_holiday()
+    move_file("calendar_dates.txt", "calendar_dates.txt.txt")
+    for name in ["calendar_dates.csv", "calendar.txt.bak"] { write_file("feed/{name}", "?") }
+    stdout = """
+      calendar_dates.txt: error: the file is missing, but the folder has "calendar_dates.csv"
+      calendar_dates.txt: error: the file is missing, but the folder has "calendar_dates.txt.txt"
+      note: not checked: calendar_dates.txt.txt
+      2 errors, 0 warnings
+
+      """
+    expect run_command("check feed") == CommandResult { exit_code: 1, stdout }
+  })
+}
+
+test "a name that only starts like a calendar file's is no error" with scenarios {
+  with_night_owl(() => {
+    remove_file("feed/calendar.txt")
+    write_file("feed/calendar_attributes.txt", "service_id,service_description\nWEEKDAY,Weekday\n")
+    write_file(
+      "feed/calendar_dates.txt",
+      "service_id,date,exception_type\nWEEKDAY,20270115,1\nHOLIDAY,20270118,1\n",
+    )
+    expect run_command("check feed") == CommandResult {
+      stdout: "note: not checked: calendar_attributes.txt\n0 errors, 0 warnings\n",
+    }
   })
 }

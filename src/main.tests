@@ -311,3 +311,65 @@ test "a name that only starts like a calendar file's is no error" with scenarios
     }
   })
 }
+
+// How a name may start, and the calendar file that it's then taken for.
+table Stem  | text: Str             | meant: File? {
+  weeks     | "calendar"            | :calendar
+  dates     | "calendar_dates"      | :calendar_dates
+  shorter   | "calendar_date"       | none
+  longer    | "calendar_attributes" | none
+  hidden    | ".calendar"           | none
+  prefixed  | "old.calendar_dates"  | none
+  unrelated | "stops"               | none
+}
+
+const endings: [Str; 8] = ["", ".", ".txt", ".TXT", ".csv", ".txt.txt", ".txt ", ".é"]
+
+type Ending = Int where 0 <= it < 8
+type Letter = Int where 0 <= it < 14
+data Name { stem: Stem, capitals: List<Letter>, ending: Ending }
+type Names = List<Name> where it.size <= 6
+
+fn Name.text(self) -> Text {
+  var text = ""
+  for at, byte in @stem.text.bytes {
+    text.push_char(
+      Char(if @capitals.any(letter => letter == at) { byte.upper_ascii() } else { byte })
+    )
+  }
+
+  text + endings[@ending]
+}
+
+test "both commands name each file that looks like an absent calendar file, and no other" (
+  names: Names,
+  lacks_weeks: Bool,
+  lacks_dates: Bool,
+) with scenarios {
+  others = names.filter(name => File.all.all(file => file.file_name != name.text()))
+  with_tool(() => {
+    for name in others { write_file("feed/{name.text()}", "?") }
+
+    var errors = ""
+    if lacks_weeks and lacks_dates {
+      errors.add("calendar.txt: error: the file is missing, and so is calendar_dates.txt\n")
+    }
+
+    for (file, is_absent) in [(File.calendar, lacks_weeks), (File.calendar_dates, lacks_dates)] {
+      if not is_absent { continue }
+      remove_file("feed/{file.file_name}")
+      alike = Set.of(others.filter(name => name.stem.meant == file).map(name => name.text()))
+      for name in alike.keys().sorted() {
+        errors.add("{file.file_name}: error: the file is missing, but the folder has \"{name}\"\n")
+      }
+    }
+
+    exit_code = if errors.is_empty() { 0 } else { 1 }
+    checked = run_command("check feed")
+    expect checked.exit_code == exit_code
+    expect checked.stdout.lines().filter(line => line.contains(": error: ")) == errors.lines()
+    listed = run_command("departures feed S1 2027-01-15")
+    expect listed.exit_code == exit_code
+    expect listed.stderr == if errors.is_empty() { "" } else { errors + caution }
+  })
+}

@@ -7,9 +7,6 @@
   They're listed at their departure_time, though arrival_time might serve better.
 - **Should a feed with errors get a timetable?** It does, from what could be read. The errors are
   printed too, and the exit code is 1.
-- **Should `departures` say when a feed looks incomplete?** It's silent, and exits with 0, if
-  calendar_dates.txt is misnamed and no trip depends on it alone. Only `check` names unread .txt
-  files.
 - **Is one error enough where a row can't be told apart or put in order?** In these cases, rules 4
   and 5 hold only once the reported error has been mended. To do better, the program has to guess.
   - A stop time with a bad stop_sequence, such as `3.0`, is left out. Its times aren't compared with
@@ -58,6 +55,8 @@
   stands for every trip.
 - A trips.txt with a usable header and no rows gets "the file has no trips". A header is usable if
   its file's rows would be read, even if it lacks a column. A bad row still counts as a row.
+- Misnamed calendar files get one error each, in byte order of their names, after any other error on
+  the absent file. A subfolder's name counts too. They aren't read, so their services are unknown.
 - Each step back in time is one error, on the line of the time that comes later in the trip. Equal
   times are fine.
 - Hours have one to three digits. A trip's first and last stops need a time.

@@ -1,4 +1,5 @@
 // Reads and checks a whole feed.
+import system
 import zone { Zone }
 import ./agencies
 import ./calendar { Calendar }
@@ -25,12 +26,13 @@ pub spec fn Feed.has_whole_trips(self) -> Bool {
   @trips.size > 0 and every trip in @trips { trip.calls.size >= 2 }
 }
 
-pub fn read(files: Files) -> Feed {
+// `names` lists the feed's folder, if it came from one.
+pub fn read(files: Files, names: [Text] = []) -> Feed {
   claim every trip in result.trips { stop_times.is_checked(trip.calls, result.problems) }
   claim result.has_whole_trips() or result.problems.has_error()
 
   var problems = Problems()
-  check_presence(files, edit problems)
+  check_presence(files, names, edit problems)
   all_agencies = agencies.read(files.get(:agency), edit problems)
   all_stops = stops.read(files.get(:stops), edit problems)
   all_routes = routes.read(files.get(:routes), all_agencies, edit problems)
@@ -48,7 +50,7 @@ pub fn read(files: Files) -> Feed {
   }
 }
 
-fn check_presence(files: Files, edit problems: Problems) {
+fn check_presence(files: Files, names: [Text], edit problems: Problems) {
   claim (files.has(:trips) and files.has(:stop_times)) or problems.has_error()
 
   for file in File.all {
@@ -56,10 +58,25 @@ fn check_presence(files: Files, edit problems: Problems) {
     match file {
       :agency | :stops | :routes | :trips | :stop_times =>
         problems.error(file, none, "the file is missing")
-      :calendar => if not files.has(:calendar_dates) {
-        problems.error(file, none, "the file is missing, and so is calendar_dates.txt")
+      :calendar => {
+        if not files.has(:calendar_dates) {
+          problems.error(file, none, "the file is missing, and so is calendar_dates.txt")
+        }
+
+        report_misnamed(file, names, edit problems)
       }
-      :calendar_dates => {}
+      :calendar_dates => report_misnamed(file, names, edit problems)
     }
+  }
+}
+
+// A feed may do without this file, so nothing else would show that it's there under a wrong name.
+fn report_misnamed(file: File, names: [Text], edit problems: Problems) {
+  claim problems.includes(old problems)
+
+  stem = file.file_name.cut('.').0
+  alike = names.filter(name => name.cut('.').0.equals_no_case_ascii(stem))
+  for name in alike.sorted_by(name => system.raw_name_bytes(name)) {
+    problems.error(file, none, "the file is missing, but the folder has \"{name}\"")
   }
 }

@@ -1,3 +1,4 @@
+import system
 import ./samples { file_of, problems_in, sample }
 
 fn problems_without(missing: [File]) -> List<Text> {
@@ -18,6 +19,15 @@ test "either calendar file will do" {
   expect problems_without([:calendar_dates]).is_empty()
   expect problems_without([:calendar, :calendar_dates])
     == ["calendar.txt: error: the file is missing, and so is calendar_dates.txt"]
+}
+
+test "misnamed files are listed in byte order, even if a name isn't UTF-8" {
+  var files = sample()
+  files.swap_remove(:calendar)
+  not_utf8 = system.decode_file_name(concat(["calendar.", [0x80]]))
+  names: List<Text> = ["Calendar.txt", "calendar", "calendar.\n", not_utf8, "calendar.é"]
+  expect read(files, names.reversed()).problems.found.map(problem => problem.message)
+    == names.map(name => "the file is missing, but the folder has \"{name}\"")
 }
 
 // Each file defines an ID that's in no other, and every kind of reference is used.

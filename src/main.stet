@@ -45,7 +45,7 @@ fn check(folder: Path) -> u8 {
   }
 
   names = io.list_names(folder)
-  loaded = feed.read(read_files(folder, names))
+  loaded = feed.read(read_files(folder, names), names)
   io.with_stdout(add => {
     for problem in loaded.problems.found { add("{problem.text()}\n") }
     if left_out.unread_files_note(names) is some(note) { add("{note}\n") }
@@ -106,7 +106,7 @@ fn departures(folder: Path, stop_id: Str, date_text: Str) -> u8 {
     )
 
   names = io.list_names(folder)
-  loaded = feed.read(read_files(folder, names))
+  loaded = feed.read(read_files(folder, names), names)
   print_errors(loaded.problems.found)
   text = layout.stop_timetable(loaded, stop_id, date)
     else return io.report(exit_trouble, "gtfs: stops.txt has no stop_id {stop_id}")

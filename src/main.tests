@@ -373,3 +373,34 @@ test "both commands name each file that looks like an absent calendar file, and 
     expect listed.stderr == if errors.is_empty() { "" } else { errors + caution }
   })
 }
+
+fn add_stop(row: Str) {
+  write_file("feed/stops.txt", file_of(lines_of("stops.txt") + [copy row]))
+}
+
+test "an entrance, a generic node or a boarding area is refused" with scenarios {
+  (code, parent): (Int, Str) = each((2, "CENTRAL"), (3, "CENTRAL"), (4, "C1"))
+  with_night_owl(() => {
+    add_stop("E1,North Door,40.7503,-73.9903,{code},{parent}")
+    stderr = "gtfs: E1 isn't a stop or a station; try its parent_station {parent}\n"
+    expect run_command("departures feed E1 2027-01-15") == CommandResult { exit_code: 2, stderr }
+  })
+}
+
+test "one with no parent is refused too, after the feed's errors" with scenarios {
+  with_night_owl(() => {
+    add_stop("E1,North Door,40.7503,-73.9903,{each(2..=4)},")
+    stderr = "stops.txt:7: error: parent_station is missing\ngtfs: E1 isn't a stop or a station\n"
+    expect run_command("departures feed E1 2027-01-15") == CommandResult { exit_code: 2, stderr }
+  })
+}
+
+test "a stop with a bad location_type still gets its timetable" with scenarios {
+  with_tool(() => {
+    stops = "stop_id,stop_name,stop_lat,stop_lon,location_type\nS1,First,0,0,5\nS2,Second,0,0,"
+    write_file("feed/stops.txt", stops)
+    report = "stops.txt:2: error: location_type \"5\" isn't a number from 0 to 4\n"
+    expect run_command("departures feed S1 2027-01-15")
+      == CommandResult { exit_code: 1, stdout: sample_timetable, stderr: report + caution }
+  })
+}

@@ -13,7 +13,10 @@ const stop_column = 2
 
 // Returns none if the feed has no such stop. A station's timetable covers all of its platforms.
 pub fn stop_timetable(feed: Feed, stop_id: Str, date: Date) -> Text? {
-  claim (result is not none) == feed.stops.by_id.has(stop_id)
+  // Only a place that trips may call at, or a station, is ever said to have departures or none.
+  claim (result is not none)
+    == (feed.stops.by_id.get(stop_id) is some(place)
+      and place.kind is none | some(:platform | :station))
   claim if result is not none { timetable.visits called }
 
   // The visits are those of the whole feed, on that date, to that stop or that station's platforms.

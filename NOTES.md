@@ -20,7 +20,6 @@
     of its row.
 - **Should more values be checked?** A tab or a NUL inside a value passes. So does anything in the
   columns that aren't read, such as agency_lang, continuous_pickup and shape_dist_traveled.
-- **Should an entrance or a boarding area get its parent's timetable?** It gets "No departures".
 
 ## Rules that must always hold
 1. A trip is on my stop's timetable exactly when its service runs that date, once for each time that
@@ -65,6 +64,8 @@
   in calendar.txt.
 - Route types 100 to 1799, the extended ones, are accepted. Columns that the program doesn't know are
   ignored, and `check` names the .txt files that it didn't read.
+- A stop with a bad location_type gets its timetable. When an ID is refused, the message puts quotes
+  around it, and around its parent's, unless it's one plain ASCII word.
 - Departures at the same time keep the order of trips.txt. An untimed stop with no time before it
   is listed just after its trip's next time.
 - "To" is the stop's headsign, or else the trip's, or else the name of the trip's last stop.

@@ -11,7 +11,7 @@ import ./trips { Pickup }
 
 const stop_column = 2
 
-// Returns none if the feed has no such stop. A station's timetable covers all of its platforms.
+// Returns none if the feed has no such stop or station. A station's covers all of its platforms.
 pub fn stop_timetable(feed: Feed, stop_id: Str, date: Date) -> Text? {
   // Only a place that trips may call at, or a station, is ever said to have departures or none.
   claim (result is not none)
@@ -37,6 +37,7 @@ pub fn stop_timetable(feed: Feed, stop_id: Str, date: Date) -> Text? {
   }
 
   stop = try feed.stops.by_id.get(stop_id)
+  if stop.kind is some(:entrance | :node | :boarding_area) { return none }
   is_station = stop.kind == :station
   stop_ids = if is_station { feed.stops.with_children(stop_id) } else { Set.of([copy stop_id]) }
   visits = timetable.visits(feed.trips, feed.calendar, stop_ids, date)

@@ -80,6 +80,12 @@ fn print_errors(found: [Problem]) {
   }
 }
 
+fn why_no_timetable(feed: Feed, stop_id: Str) -> LogLine {
+  place = feed.stops.by_id.get(stop_id) else return "gtfs: stops.txt has no stop_id {stop_id}"
+  if place.parent_id.is_empty() { return "gtfs: {stop_id} isn't a stop or a station" }
+  "gtfs: {stop_id} isn't a stop or a station; try its parent_station {place.parent_id}"
+}
+
 fn departures(folder: Path, stop_id: Str, date_text: Str) -> u8 {
   // No timetable is printed until all of the feed's errors have been.
   claim before io.with_stdout(_) {
@@ -109,7 +115,7 @@ fn departures(folder: Path, stop_id: Str, date_text: Str) -> u8 {
   loaded = feed.read(read_files(folder, names), names)
   print_errors(loaded.problems.found)
   text = layout.stop_timetable(loaded, stop_id, date)
-    else return io.report(exit_trouble, "gtfs: stops.txt has no stop_id {stop_id}")
+    else return io.report(exit_trouble, why_no_timetable(loaded, stop_id))
 
   io.with_stdout(add => add(text))
   if left_out.frequencies_note(names) is some(note) { print_to_stderr(note) }

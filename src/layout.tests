@@ -179,3 +179,20 @@ test "a direction mark in a stop's name is left out of the title, as it is in th
   expect printed(files, "S1", "2027-01-15").lines()[0]
     == "שוק 5 (S1), service date Friday 2027-01-15"
 }
+
+test "an untimed stop still goes by when its trip left a stop with no pickup" {
+  var files = sample()
+  files[:trips] = file_of(["route_id,service_id,trip_id", "R,WK,A", "R,WK,B"])
+  files[:stop_times] = file_of([
+    "{stop_times_header},pickup_type",
+    "A,1,S1,08:00:00,08:10:00,1",
+    "A,2,S2,,,",
+    "A,3,S3,08:20:00,08:30:00,",
+    "B,1,S2,08:05:00,08:05:00,",
+    "B,2,S3,08:15:00,08:15:00,",
+  ])
+  expect printed(files, "S2", "2027-01-15").lines()[3..5] == [
+    "08:05:00  08:05:00  10     Third  B",
+    "untimed             10     Third  A     after 08:10:00; before 08:20:00",
+  ]
+}

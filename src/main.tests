@@ -404,3 +404,34 @@ test "a stop with a bad location_type still gets its timetable" with scenarios {
       == CommandResult { exit_code: 1, stdout: sample_timetable, stderr: report + caution }
   })
 }
+
+test "an arrival is listed when it gets in, and a departure when it leaves" with scenarios {
+  with_night_owl(() => {
+    keep_first_lines("trips.txt", 5)
+    write_file("feed/stop_times.txt", file_of([
+      "trip_id,arrival_time,departure_time,stop_id,stop_sequence,pickup_type",
+      "owl,23:40:00,23:40:00,C2,1,",
+      "owl,23:58:00,24:10:00,HARBOR,2,1",
+      "owl,24:20:00,24:20:00,MARKET,3,",
+      "early,06:00:00,06:00:00,C1,1,",
+      "early,06:25:00,06:40:00,HARBOR,2,",
+      "inbound,06:20:00,06:30:00,HARBOR,1,",
+      "inbound,06:55:00,06:55:00,C1,2,",
+      "late,23:45:00,23:45:00,C1,1,",
+      "late,,24:05:00,HARBOR,2,",
+    ]))
+    stdout = """
+      Harbor (HARBOR), service date Friday 2027-01-15
+
+      Time      Clock            Route  To               Trip     Notes
+      06:25:00  06:25:00         10     Harbor           early    ends here
+      06:30:00  06:30:00         10     Central Station  inbound
+      23:58:00  23:58:00         N1     Harbor           owl      no pickup
+      24:05:00  00:05:00 +1 day  10     Harbor           late     ends here
+
+      1 departure, and 3 arrivals with no pickup
+
+      """
+    expect run_command("departures feed HARBOR 2027-01-15") == CommandResult { stdout }
+  })
+}

@@ -10,12 +10,21 @@ import ./samples { calendar_header, file_of, sample, stop_times_header }
 // The ranges are small, so that rows often share a service, a day, a stop or a time.
 type Day = Int where 1 <= it <= 10  // in February 2027, which starts on a Monday
 type Pick = Int where 0 <= it <= 2
+type PickupType = Int where 0 <= it <= 3
 type Hour = Int where 21 <= it <= 26
 type Few<T> = List<T> where it.size <= 30
 
 data Pattern { days: [Bool; 7], first: Day, last: Day }
 data Change { service: Pick, day: Day, is_added: Bool }
-data Row { trip: Pick, sequence: Day, stop: Pick, arrival: Hour?, departure: Hour? }
+
+data Row {
+  trip: Pick,
+  sequence: Day,
+  stop: Pick,
+  arrival: Hour?,
+  departure: Hour?,
+  pickup: PickupType,
+}
 
 // Trip n has the service `services[n]`.
 data World { patterns: [Pattern?; 3], changes: Few<Change>, services: [Pick; 3], rows: Few<Row> }
@@ -42,10 +51,10 @@ fn World.files(self) -> Files {
   var trips: List<Text> = ["route_id,service_id,trip_id"]
   for trip, service in @services { trips.push("R,V{service},T{trip}") }
 
-  var calls: List<Text> = [stop_times_header]
+  var calls: List<Text> = ["{stop_times_header},pickup_type"]
   for row in @rows {
     times = "{gtfs_time(row.arrival)},{gtfs_time(row.departure)}"
-    calls.push("T{row.trip},{row.sequence},S{row.stop + 1},{times}")
+    calls.push("T{row.trip},{row.sequence},S{row.stop + 1},{times},{row.pickup}")
   }
 
   var files = sample()
@@ -67,41 +76,61 @@ fn World.runs(self, trip: Pick, day: Day) -> Bool {
     and pattern.days[(day - 1) % 7]
 }
 
-// Each line's trip, with its time and clock time unless it's untimed.
-fn World.expected_lines(self, day: Day, is_timed: Bool) -> List<Text> {
-  var lines = List<(Int, Int, Text)>()
-  for row in @rows {
-    if row.stop != 0 or not @runs(row.trip, day) { continue }
-    if (row.departure else row.arrival) is some(hour) {
-      clock = if hour < 24 { "{hour}:10:00" } else { "0{hour - 24}:10:00 +1 day" }
-      if is_timed {
-        lines.push((hour, row.trip, "{hour}:10:00 {clock} T{row.trip}"))
-      }
-    } else if not is_timed {
-      lines.push((0, row.trip, "untimed T{row.trip}"))
+// A line of the table. An untimed one is sorted just after its `hour`.
+data Line { hour: Int, is_untimed: Bool, is_arrival: Bool, text: Text }
+
+// Takes one trip's rows, in order.
+fn line_for(rows: [Row], at: Int) -> Line {
+  row = rows[at]
+  is_arrival = at == rows.size - 1 or row.pickup == 1
+  shown = if is_arrival { row.arrival else row.departure } else { row.departure else row.arrival }
+  if shown is some(hour) {
+    clock = if hour < 24 { "{hour}:10:00" } else { "0{hour - 24}:10:00 +1 day" }
+    return Line { hour, is_untimed: false, is_arrival, text: "{hour}:10:00 {clock} T{row.trip}" }
+  }
+
+  left = rows[..at].filter_map(other => other.departure else other.arrival)
+  reached = rows[at..].filter_map(other => other.arrival else other.departure)
+  var text = "untimed T{row.trip}"
+  if left.last() is some(hour) { text.add(" after {hour}:10:00") }
+  if reached.first() is some(hour) { text.add(" before {hour}:10:00") }
+  Line { hour: left.last() else reached.first() else 0, is_untimed: true, is_arrival, text }
+}
+
+fn World.expected_lines(self, day: Day) -> List<Line> {
+  var lines = List<Line>()
+  for trip in 0..3 {
+    if not @runs(trip, day) { continue }
+    rows = @rows.filter(row => row.trip == trip).sorted_by(row => row.sequence)
+    for at, row in rows {
+      if row.stop == 0 { lines.push(line_for(rows, at)) }
     }
   }
 
-  lines.sorted().map(line => line.2)
+  lines.sorted_by(line => (line.hour, line.is_untimed))
 }
 
-// Drops the route, the destination and the notes from each line of the table.
+// Drops the route, the destination and the notes that have no time from each line of the table.
 fn printed_lines(page: Str) -> List<Text> {
   page.lines().filter_map(line => {
-    words = line.words().list()
+    words = line.words().map(word => word.trim_suffix(";"))
     route = try words.find_where(word => word == "10")
     if words.size < route + 3 or words[0] == "10" { return none }
-    "{words[..route].join(" ")} {words[route + 2]}"
+    times = words[route + 3..].filter(word => word is "after" | "before" or word.has(':'))
+    (words[..route] + [words[route + 2]] + times).join(" ")
   })
 }
 
 test "the printed timetable matches the model" (world: World, day: Day) {
   date = Date.of(2027, 2, day) else panic("that's a day in February")
   page = layout.stop_timetable(feed.read(world.files()), "S1", date) else panic("S1 is a stop")
-  lines = printed_lines(page)
-  expect lines.filter(line => not line.starts_with("untimed")) == world.expected_lines(day, true)
-  expect lines.filter(line => line.starts_with("untimed")).sorted()
-    == world.expected_lines(day, false)
+  lines = world.expected_lines(day)
+  expect printed_lines(page) == lines.map(line => line.text)
+
+  departures = lines.count(line => not line.is_arrival)
+  expect page.contains(
+    if lines.is_empty() { "\nNo departures" } else { "\n{departures} departure" }
+  )
 }
 
 test "each step back in time is reported on its own line" (world: World) {

@@ -22,9 +22,18 @@ spec fn is_served(
     and calendar.services.rows_say_runs(trip.service_id, date)
 }
 
-spec fn has_time_of(when: When, call: Call) -> Bool {
+// It's when the trip gets in if nobody can board, and otherwise when it leaves.
+spec fn has_time_of(when: When, trip: Trip, at: Int) -> Bool {
+  call = trip.calls.get(at) else return false
+  can_board = at < trip.calls.size - 1 and call.pickup is not :not_offered
+  (due, other) = if can_board {
+    (call.departure, call.arrival)
+  } else {
+    (call.arrival, call.departure)
+  }
+
   match when {
-    :at(time) => call.departure == time or (call.departure is none and call.arrival == time)
+    :at(time) => due == time or (due is none and other == time)
     :between(_, _) => call.departure is none and call.arrival is none
   }
 }
@@ -38,7 +47,7 @@ spec fn belongs(
 ) -> Bool {
   visit.trip < trips.size
     and is_served(trips[visit.trip], visit.call, calendar, stop_ids, date)
-    and has_time_of(visit.when, trips[visit.trip].calls[visit.call])
+    and has_time_of(visit.when, trips[visit.trip], visit.call)
 }
 
 spec fn times_listed(visits: [Visit], trip: Int, call: Int) -> Int {
@@ -66,7 +75,7 @@ pub fn visits(trips: [Trip], calendar: Calendar, stop_ids: Set<Text>, date: Date
   var found = List<Visit>()
   for t, trip in trips {
     if not calendar.runs(trip.service_id, date) { continue }
-    whens = timings(trip.calls)
+    whens = timings(trip)
     for c, call in trip.calls {
       invariant every visit in found {
         (visit.trip < t or (visit.trip == t and visit.call < c))
@@ -88,10 +97,11 @@ pub fn visits(trips: [Trip], calendar: Calendar, stop_ids: Set<Text>, date: Date
   found.sorted_by(visit => rank(visit.when))
 }
 
-fn timings(calls: [Call]) -> List<When> {
-  claim result.size == calls.size
-  claim every at, call in calls { has_time_of(result[at], call) }
+fn timings(trip: Trip) -> List<When> {
+  claim result.size == trip.calls.size
+  claim every at, when in result { has_time_of(when, trip, at) }
 
+  calls = trip.calls
   var found = List<When>()
   for at, call in calls {
     if call.leaves() is some(time) {

@@ -1,10 +1,6 @@
 # Notes
 
 ## Open questions
-- **Does a trip that only sets down at a stop belong in its timetable?** The spec asks for
-  "departures", but also says that a trip appears exactly when its service runs. So a trip's last
-  stop, and a stop with no pickup, are listed with a note, and aren't counted as departures.
-  They're listed at their departure_time, though arrival_time might serve better.
 - **Should a feed with errors get a timetable?** It does, from what could be read. The errors are
   printed too, and the exit code is 1.
 - **Is one error enough where a row can't be told apart or put in order?** In these cases, rules 4
@@ -34,6 +30,8 @@
 6. I never get a timetable from a feed with errors without being told so.
 7. I never get a timetable with exit code 0 from a feed that has a trip with fewer than two stop
    times.
+8. Every time in a timetable is the feed's own: when the trip leaves, for a departure, and when it
+   gets in, for an arrival. Where a call has only one usable time, it stands for both.
 
 ## Other rules
 - Where an ID, a column, or a service's exception for one date is repeated, that's an error, and the
@@ -66,8 +64,9 @@
   ignored, and `check` names the .txt files that it didn't read.
 - A stop with a bad location_type gets its timetable. When an ID is refused, the message puts quotes
   around it, and around its parent's, unless it's one plain ASCII word.
-- Departures at the same time keep the order of trips.txt. An untimed stop with no time before it
-  is listed just after its trip's next time.
+- Calls at the same time keep the order of trips.txt, whether they're arrivals or departures.
+- An untimed stop is "after" the time when its trip last left a stop, even one with no pickup, and
+  "before" its next arrival. With no time before it, it's listed just after its trip's next time.
 - "To" is the stop's headsign, or else the trip's, or else the name of the trip's last stop.
 - A clock time on the other side of a clock change from the service date's noon has its zone's
   letters, as in `01:10:00 EST +1 day`. stop_timezone is checked, but doesn't change what's shown.

@@ -88,7 +88,8 @@ fn destination(feed: Feed, visit: Visit) -> Text {
 }
 
 fn notes(feed: Feed, visit: Visit) -> List<Text> {
-  call = feed.trips[visit.trip].calls[visit.call]
+  trip = feed.trips[visit.trip]
+  call = trip.calls[visit.call]
   var found = List<Text>()
   match visit.when {
     :at(_) => if call.is_approximate { found.push("approximate") }
@@ -98,7 +99,7 @@ fn notes(feed: Feed, visit: Visit) -> List<Text> {
     }
   }
 
-  if ends_trip(feed, visit) {
+  if trip.ends_at(visit.call) {
     found.push("ends here")
   } else if pickup_note(call.pickup) is some(note) {
     found.push(note)
@@ -114,16 +115,8 @@ table pickup_note(pickup: Pickup) -> Str? {
   :ask_driver   => "on request"
 }
 
-fn ends_trip(feed: Feed, visit: Visit) -> Bool {
-  visit.call == feed.trips[visit.trip].calls.size - 1
-}
-
-fn is_departure(feed: Feed, visit: Visit) -> Bool {
-  not ends_trip(feed, visit) and feed.trips[visit.trip].calls[visit.call].pickup is not :not_offered
-}
-
 fn totals(feed: Feed, visits: [Visit]) -> Text {
-  count = visits.count(visit => is_departure(feed, visit))
+  count = visits.count(visit => not feed.trips[visit.trip].is_arrival(visit.call))
   departures = count.with_noun("departure", "departures")
   if count == visits.size { return departures }
   "{departures}, and {(visits.size - count).with_noun("arrival", "arrivals")} with no pickup"

@@ -101,18 +101,18 @@ fn timings(trip: Trip) -> List<When> {
   claim result.size == trip.calls.size
   claim every at, when in result { has_time_of(when, trip, at) }
 
-  calls = trip.calls
-  var found = List<When>()
-  for at, call in calls {
-    if call.leaves() is some(time) {
+  var found = List<When>(), last_left: ServiceTime? = none
+  for at, call in trip.calls {
+    shown = if trip.is_arrival(at) { call.arrives() } else { call.leaves() }
+    if shown is some(time) {
       found.push(:at(time))
+      last_left = call.leaves()
       continue
     }
 
     // A run of untimed calls looks ahead just once.
     found.push(match found.last() {
-      none => :between(none, first_time(calls[at..]))
-      some(:at(earlier)) => :between(earlier, first_time(calls[at..]))
+      none | some(:at(_)) => :between(last_left, first_time(trip.calls[at..]))
       some(:between(earlier, later)) => :between(earlier, later)
     })
   }

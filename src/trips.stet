@@ -36,6 +36,13 @@ pub data Trip {
   calls: List<Call> = [],
 }
 
+pub fn Trip.ends_at(self, call: Size) -> Bool { call == @calls.size - 1 }
+
+// Nobody can board at such a call. Any other is a departure.
+pub fn Trip.is_arrival(self, call: Size) -> Bool {
+  @ends_at(call) or @calls[call].pickup is :not_offered
+}
+
 pub data Trips { ids: Ids, list: List<Trip> }
 
 pub spec fn has_unique_ids(trips: [Trip]) -> Bool {

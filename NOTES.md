@@ -1,21 +1,7 @@
 # Notes
 
 ## Open questions
-- **Should a feed with errors get a timetable?** It does, from what could be read. The errors are
-  printed too, and the exit code is 1.
-- **Is one error enough where a row can't be told apart or put in order?** In these cases, rules 4
-  and 5 hold only once the reported error has been mended. To do better, the program has to guess.
-  - A stop time with a bad stop_sequence, such as `3.0`, is left out. Its times aren't compared with
-    its trip's, and its neighbor may be taken for the trip's first or last stop. Those that share a
-    stop_sequence are compared only in the file's order.
-  - Rows that are separated by a CR alone are read as one line. A CR could end a line instead.
-  - Rows with too few values, between two stray quotes, are read as one value. Ending each value at
-    its line would show them, but would give a real two-line value extra errors, as one with many
-    commas already gets.
-  - A badly quoted value with a comma of its own, such as `"The "Old" Pier, North"`, shifts the rest
-    of its row.
-- **Should more values be checked?** A tab or a NUL inside a value passes. So does anything in the
-  columns that aren't read, such as agency_lang, continuous_pickup and shape_dist_traveled.
+None.
 
 ## Rules that must always hold
 1. A trip is on my stop's timetable exactly when its service runs that date, once for each time that
@@ -27,11 +13,15 @@
    ordered, and whatever untimed stops lie between.
 5. A bad value or a broken reference is reported with its file and its true line, and doesn't hide
    the problems in other rows.
-6. I never get a timetable from a feed with errors without being told so.
+6. I never get a timetable from a feed with errors without being told so. It's printed from what
+   could be read, with the errors and exit code 1.
 7. I never get a timetable with exit code 0 from a feed that has a trip with fewer than two stop
    times.
 8. Every time in a timetable is the feed's own: when the trip leaves, for a departure, and when it
    gets in, for an arrival. Where a call has only one usable time, it stands for both.
+
+Where a row can't be told apart or put in order, one error is enough, and rules 4 and 5 hold once
+it has been mended. README.md lists those cases.
 
 ## Other rules
 - Where an ID, a column, or a service's exception for one date is repeated, that's an error, and the

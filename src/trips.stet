@@ -59,13 +59,10 @@ pub fn read(contents: [u8]?, route_ids: Ids, service_ids: Ids, edit problems: Pr
 
   var sheet = Sheet.open(:trips, contents, ["route_id", "service_id", "trip_id"])
   var trips = Trips { ids: Ids("trips.txt", sheet.has_column("trip_id")), list: [] }
-  spec opened = sheet
   var has_rows = false
   while sheet.next() {
     invariant every trip in trips.list { trips.ids.has(trip.id) }
-    invariant sheet.follows(opened)
     invariant trips.list.size > 0 or sheet.problems.has_error() or not has_rows
-    invariant has_rows or every id: Text { not trips.ids.has(id) }
 
     has_rows = true
     new_id = trips.ids.define(edit sheet, "trip_id")

@@ -100,7 +100,7 @@ fn departures(folder: Path, stop_id: Str, date_text: Str) -> u8 {
       or (last feed.read returned loaded and result == exit_code_for(loaded))
   }
 
-  // A timetable that looks sound never comes from a feed that has lost a trip's stop times.
+  // A timetable with exit code 0 comes from a feed whose trips each have at least two stop times.
   claim if succeeds and result == 0 {
     io.with_stdout never called or (last feed.read returned loaded and loaded.has_whole_trips())
   }

@@ -8,7 +8,7 @@ None.
    it calls there.
 2. A date that I added or removed beats the weekly pattern, even if the service has no pattern.
 3. A 25:10:00 departure stays on its own service date, after that day's late evening trips. It
-   becomes a next-day clock time only for display.
+   becomes a next-day clock time only for display, and to find its place on a board.
 4. I'm always told when a trip's times run backward, whichever command I run, however the rows are
    ordered, and whatever untimed stops lie between.
 5. A bad value or a broken reference is reported with its file and its true line, and doesn't hide
@@ -17,8 +17,16 @@ None.
    could be read, with the errors and exit code 1.
 7. I never get a timetable with exit code 0 from a feed that has a trip with fewer than two stop
    times.
-8. Every time in a timetable is the feed's own: when the trip leaves, for a departure, and when it
-   gets in, for an arrival. Where a call has only one usable time, it stands for both.
+8. Every time in a timetable or on a board is the feed's own, unless it's an untimed call's
+   estimate. It's when the trip leaves, for a departure, and when it gets in, for an arrival. Where
+   a call has only one usable time, it stands for both.
+9. A feed's own time never has `~`, and an estimate always has.
+10. In a trip that runs forward, estimates lie between their timed neighbors, and never run backward.
+11. A board lists a call once for each service date on which its service runs and its moment is in
+    the window, and never otherwise. So back-to-back boards never lose or double a call, even when
+    the clocks change.
+
+Rules 6 and 7 hold for a board as they do for a timetable.
 
 Where a row can't be told apart or put in order, one error is enough, and rules 4 and 5 hold once
 it has been mended. README.md lists those cases.
@@ -56,8 +64,14 @@ it has been mended. README.md lists those cases.
   around it, and around its parent's, unless it's one plain ASCII word.
 - Calls at the same time keep the order of trips.txt, whether they're arrivals or departures.
 - An untimed stop is "after" the time when its trip last left a stop, even one with no pickup, and
-  "before" its next arrival. With no time before it, it's listed just after its trip's next time.
+  "before" its next arrival. With no time before it, a timetable without estimates lists it just
+  after its trip's next time.
+- A call whose times are all bad gets an estimate, as an untimed one does. A time with timepoint 0
+  is the feed's own, so it has the note "approximate" and no `~`.
 - "To" is the stop's headsign, or else the trip's, or else the name of the trip's last stop.
-- A clock time on the other side of a clock change from the service date's noon has its zone's
-  letters, as in `01:10:00 EST +1 day`. stop_timezone is checked, but doesn't change what's shown.
+- In a timetable, a clock time on the other side of a clock change from the service date's noon has
+  its zone's letters, as in `01:10:00 EST +1 day`. stop_timezone is checked, but doesn't change
+  what's shown.
+- A board's title has FROM and TO as they were written, even if the clocks skip them. A window that
+  lies within a skipped hour is empty, and isn't a wrong command line.
 - A file that's a link to somewhere outside the feed's folder is refused.

@@ -93,7 +93,7 @@ fn notes(feed: Feed, visit: Visit) -> List<Text> {
   var found = List<Text>()
   match visit.when {
     :at(_) => if call.is_approximate { found.push("approximate") }
-    :between(earlier, later) => {
+    :between(earlier, later, _) => {
       if earlier is some(time) { found.push("after {format(time)}") }
       if later is some(time) { found.push("before {format(time)}") }
     }

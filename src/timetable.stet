@@ -1,11 +1,14 @@
 // Which trips call at a stop on a service date, and in what order.
 import time { Date }
 import ./calendar { Calendar }
+import ./gaps { Gap }
 import ./service_time { ServiceTime }
-import ./trips { Call, Trip }
+import ./trips { Trip }
 
 // An untimed call has the trip's nearest times on each side, which only a bad feed lacks.
-pub type When = at(ServiceTime) | between(earlier: ServiceTime?, later: ServiceTime?)
+pub type When =
+  | at(ServiceTime)
+  | between(earlier: ServiceTime?, later: ServiceTime?, estimate: ServiceTime)
 
 // One line of a timetable, which is for `trips[trip].calls[call]`.
 pub data Visit { trip: Size, call: Size, when: When }
@@ -34,7 +37,7 @@ spec fn has_time_of(when: When, trip: Trip, at: Int) -> Bool {
 
   match when {
     :at(time) => due == time or (due is none and other == time)
-    :between(_, _) => call.departure is none and call.arrival is none
+    :between(_, _, _) => call.departure is none and call.arrival is none
   }
 }
 
@@ -101,33 +104,26 @@ fn timings(trip: Trip) -> List<When> {
   claim result.size == trip.calls.size
   claim every at, when in result { has_time_of(when, trip, at) }
 
-  var found = List<When>(), last_left: ServiceTime? = none
+  var found = List<When>(), gap = Gap { start: -1, end: -1, earlier: none, later: none }
   for at, call in trip.calls {
     shown = if trip.is_arrival(at) { call.arrives() } else { call.leaves() }
     if shown is some(time) {
       found.push(:at(time))
-      last_left = call.leaves()
       continue
     }
 
     // A run of untimed calls looks ahead just once.
-    found.push(match found.last() {
-      none | some(:at(_)) => :between(last_left, first_time(trip.calls[at..]))
-      some(:between(earlier, later)) => :between(earlier, later)
-    })
+    if gap.end < at { gap = gaps.starting_at(trip.calls, at) }
+    found.push(:between(gap.earlier, gap.later, gap.estimate(at)))
   }
 
   found
-}
-
-fn first_time(calls: [Call]) -> ServiceTime? {
-  calls.first_where(call => call.arrives() is not none)?.arrives()
 }
 
 // An untimed call goes just after the time at which its trip was last seen.
 fn rank(when: When) -> Int {
   match when {
     :at(time) => 2 * time
-    :between(earlier, later) => 2 * (earlier else later else 0) + 1
+    :between(earlier, later, _) => 2 * (earlier else later else 0) + 1
   }
 }

@@ -1,6 +1,7 @@
 import tasks
 import ./feed
 import ./samples { file_of, sample, stop_times_header }
+import ./trips { Call }
 
 // Returns the visits to S2 on a day of January 2027. The trips A to C run from Monday to Friday.
 fn visits_on(day: Int, rows: [Text]) -> List<(Text, When)> {
@@ -32,11 +33,11 @@ test "an untimed stop goes after its trip's previous time" {
     "A,4,S1,0:00:40,0:00:50",
     "B,1,S2,,0:00:10",
     "C,1,S2,,0:00:11",
-  ]) == [("B", :at(10)), ("A", :between(10, 40)), ("C", :at(11))]
+  ]) == [("B", :at(10)), ("A", :between(10, 40, 30)), ("C", :at(11))]
 }
 
 test "a trip with no times at all is still listed" {
-  expect visits_on(4, ["A,1,S2,,"]) == [("A", :between(none, none))]
+  expect visits_on(4, ["A,1,S2,,"]) == [("A", :between(none, none, 0))]
 }
 
 test "an untimed stop lies between its trip's nearest times" {
@@ -46,12 +47,28 @@ test "an untimed stop lies between its trip's nearest times" {
     "A,3,S2,,",
     "A,4,S3,0:00:20,",
     "A,5,S1,0:00:30,",
-  ]) == [("A", :between(10, 20))]
+  ]) == [("A", :between(10, 20, 15))]
 }
 
 test "an untimed first stop goes by its trip's next time" {
   expect visits_on(4, ["A,1,S2,,", "A,2,S1,0:00:20,", "B,1,S2,,0:00:10", "C,1,S2,,0:00:30"])
-    == [("B", :at(10)), ("A", :between(none, 20)), ("C", :at(30))]
+    == [("B", :at(10)), ("A", :between(none, 20, 20)), ("C", :at(30))]
+}
+
+test "estimates count calls from a departure to the next arrival, and are rounded down" {
+  expect visits_on(4, [
+    "A,1,S1,0:00:01,0:00:10",
+    "A,2,S2,,",
+    "A,90,S2,noon,",
+    "A,91,S1,0:00:21,0:00:30",
+    "A,92,S2,,",
+    "A,99,S1,0:00:31,0:00:50",
+  ]) == [("A", :between(10, 21, 13)), ("A", :between(10, 21, 17)), ("A", :between(30, 31, 30))]
+}
+
+test "the estimate is the earlier time if the later one is missing or runs backward" {
+  expect visits_on(4, ["A,1,S1,,0:00:30", "A,2,S2,,", "A,3,S1,0:00:10,0:00:40", "A,4,S2,,"])
+    == [("A", :between(30, 10, 30)), ("A", :between(40, none, 40))]
 }
 
 test "a long trip is listed quickly, however its untimed stops lie" {

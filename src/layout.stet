@@ -12,7 +12,12 @@ import ./trips { Pickup }
 const stop_column = 2
 
 // Returns none if the feed has no such stop or station. A station's covers all of its platforms.
-pub fn stop_timetable(feed: Feed, stop_id: Str, date: Date) -> Text? {
+pub fn stop_timetable(
+  feed: Feed,
+  stop_id: Str,
+  date: Date,
+  shows_estimates: Bool = false,
+) -> Text? {
   // Only a place that trips may call at, or a station, is ever said to have departures or none.
   claim (result is not none)
     == (feed.stops.by_id.get(stop_id) is some(place)
@@ -20,10 +25,11 @@ pub fn stop_timetable(feed: Feed, stop_id: Str, date: Date) -> Text? {
   claim if result is not none { timetable.visits called }
 
   // The visits are those of the whole feed, on that date, to that stop or that station's platforms.
-  claim before timetable.visits(trips, calendar, ids, day) {
+  claim before timetable.visits(trips, calendar, ids, day, uses_estimates) {
     identical(trips, feed.trips)
       and identical(calendar, feed.calendar)
       and day == date
+      and uses_estimates == shows_estimates
       and every id: Text {
         ids.has(id)
           == (id == stop_id
@@ -40,7 +46,7 @@ pub fn stop_timetable(feed: Feed, stop_id: Str, date: Date) -> Text? {
   if stop.kind is some(:entrance | :node | :boarding_area) { return none }
   is_station = stop.kind == :station
   stop_ids = if is_station { feed.stops.with_children(stop_id) } else { Set.of([copy stop_id]) }
-  visits = timetable.visits(feed.trips, feed.calendar, stop_ids, date)
+  visits = timetable.visits(feed.trips, feed.calendar, stop_ids, date, shows_estimates)
   day = day_names[date.weekday() - 1]
   weekday = day.first_bytes(1).upper_ascii() + day.last_bytes(day.size - 1)
   title = printable("{stop.name} ({stop_id}), service date {weekday} {date}")
@@ -49,7 +55,7 @@ pub fn stop_timetable(feed: Feed, stop_id: Str, date: Date) -> Text? {
   // A feed with no valid zone has had an error for that. UTC gives clock times with no changes.
   local = feed.zone else Zone.new_utc()
   var rows: List<List<Text>> = [["Time", "Clock", "Stop", "Route", "To", "Trip", "Notes"]]
-  for visit in visits { rows.push(row(feed, local, date, visit)) }
+  for visit in visits { rows.push(row(feed, local, date, visit, shows_estimates)) }
   if not is_station {
     for edit cells in rows { _ = cells.remove(stop_column) }
   }
@@ -65,17 +71,26 @@ fn why_empty(feed: Feed, date: Date) -> Str {
   "No departures. None of the feed's trips runs on this date."
 }
 
-fn row(feed: Feed, local: Zone, date: Date, visit: Visit) -> List<Text> {
+fn row(feed: Feed, local: Zone, date: Date, visit: Visit, shows_estimates: Bool) -> List<Text> {
   trip = feed.trips[visit.trip]
+  when = visit.when
+  has_time = shows_estimates or when is :at(_)
   [
-    if visit.when is :at(time) { format(time) } else { "untimed" },
-    if visit.when is :at(time) { clock.text(local, date, time) } else { "" },
+    if has_time { marked(when, format(when.time())) } else { "untimed" },
+    if has_time { marked(when, clock.text(local, date, when.time())) } else { "" },
     trip.calls[visit.call].stop_id,
     feed.routes.names.get(trip.route_id) else trip.route_id,
     destination(feed, visit),
     trip.id,
     notes(feed, visit).join("; "),
   ]
+}
+
+fn marked(when: When, take time: Text) -> Text {
+  match when {
+    :at(_) => time
+    :between(_, _, _) => "~{time}"
+  }
 }
 
 fn destination(feed: Feed, visit: Visit) -> Text {

@@ -14,7 +14,12 @@ data Options { command: Command }
 
 type Command =
   | check(folder: cli.File)  // report bad values and broken references
-  | departures(folder: cli.File, stop_id: Text, date: Text)  // list what leaves on a service date
+  // list what leaves on a service date
+  | departures(folder: cli.File, stop_id: Text, date: Text, Departures)
+
+data Departures {
+  estimate: Bool,  // estimate times for untimed stops, marked with ~
+}
 
 Options is cli.Cli { command as "COMMAND" }
 
@@ -86,7 +91,7 @@ fn why_no_timetable(feed: Feed, stop_id: Str) -> LogLine {
   "gtfs: {stop_id} isn't a stop or a station; try its parent_station {place.parent_id}"
 }
 
-fn departures(folder: Path, stop_id: Str, date_text: Str) -> u8 {
+fn departures(folder: Path, stop_id: Str, date_text: Str, options: Departures) -> u8 {
   // No timetable is printed until all of the feed's errors have been.
   claim before io.with_stdout(_) {
     last feed.read returned loaded and has_printed_errors(loaded.problems.found)
@@ -114,7 +119,7 @@ fn departures(folder: Path, stop_id: Str, date_text: Str) -> u8 {
   names = io.list_names(folder)
   loaded = feed.read(read_files(folder, names), names)
   print_errors(loaded.problems.found)
-  text = layout.stop_timetable(loaded, stop_id, date)
+  text = layout.stop_timetable(loaded, stop_id, date, options.estimate)
     else return io.report(exit_trouble, why_no_timetable(loaded, stop_id))
 
   io.with_stdout(add => add(text))
@@ -126,7 +131,7 @@ fn departures(folder: Path, stop_id: Str, date_text: Str) -> u8 {
 fn run(command: Command) -> u8 {
   match command {
     :check(folder) => check(folder.path())
-    :departures(folder, stop_id, date) => departures(folder.path(), stop_id, date)
+    :departures(folder, stop_id, date, options) => departures(folder.path(), stop_id, date, options)
   }
 }
 

@@ -374,9 +374,11 @@ test "both commands name each file that looks like an absent calendar file, and 
   })
 }
 
-fn add_stop(row: Str) {
-  write_file("feed/stops.txt", file_of(lines_of("stops.txt") + [copy row]))
+fn add_lines(name: Str, lines: [Text]) {
+  write_file("feed/{name}", file_of(lines_of(name) + lines))
 }
+
+fn add_stop(row: Str) { add_lines("stops.txt", [copy row]) }
 
 test "an entrance, a generic node or a boarding area is refused" with scenarios {
   (code, parent): (Int, Str) = each((2, "CENTRAL"), (3, "CENTRAL"), (4, "C1"))
@@ -433,5 +435,38 @@ test "an arrival is listed when it gets in, and a departure when it leaves" with
 
       """
     expect run_command("departures feed HARBOR 2027-01-15") == CommandResult { stdout }
+  })
+}
+
+test "--estimate shows estimates, and sorts by them as by the feed's own times" with scenarios {
+  with_night_owl(() => {
+    add_stop("PARK,Park Avenue,40.7450,-73.9920,0,")
+    add_stop("MILL,Mill Lane,40.7350,-73.9970,0,")
+    add_lines("trips.txt", ["10,WEEKDAY,slow,Harbor", "N1,WEEKDAY,tie,Harbor"])
+    add_lines("stop_times.txt", [
+      "slow,23:30:00,23:45:00,C1,1",
+      "slow,,,PARK,2",
+      "slow,,,MILL,3",
+      "slow,,,MARKET,50",
+      "slow,24:10:01,24:30:00,HARBOR,60",
+      "tie,24:03:45,24:03:45,MARKET,1",
+      "tie,24:15:00,24:15:00,HARBOR,2",
+    ])
+    stdout = """
+      Market Street (MARKET), service date Friday 2027-01-15
+
+      Time       Clock             Route  To               Trip     Notes
+      06:12:00   06:12:00          10     Harbor           early
+      ~17:12:30  ~17:12:30         10     Central Station  inbound  after 17:00:00; before 17:25:00
+      23:50:00   23:50:00          10     Harbor           late
+      ~24:03:45  ~00:03:45 +1 day  10     Harbor           slow     after 23:45:00; before 24:10:01
+      24:03:45   00:03:45 +1 day   N1     Harbor           tie
+      25:10:00   01:10:00 +1 day   N1     Harbor           owl
+
+      6 departures
+
+      """
+    expect run_command("departures --estimate feed MARKET 2027-01-15") == CommandResult { stdout }
+    expect run_command("departures feed MARKET 2027-01-15 --estimate") == CommandResult { stdout }
   })
 }

@@ -76,38 +76,77 @@ fn World.runs(self, trip: Pick, day: Day) -> Bool {
     and pattern.days[(day - 1) % 7]
 }
 
-// A line of the table. An untimed one is sorted just after its `hour`.
-data Line { hour: Int, is_untimed: Bool, is_arrival: Bool, text: Text }
+// A line of the table. An untimed one is sorted just after its `second`.
+data Line { second: Int, is_untimed: Bool, is_arrival: Bool, text: Text }
+
+fn second_of(hour: Int) -> Int { hour * 3600 + 600 }
+
+fn hms(second: Int) -> Text {
+  [second / 3600, second % 3600 / 60, second % 60].map(part => part.zero_pad(2)).join(":")
+}
+
+fn is_timed(row: Row) -> Bool { row.arrival is not none or row.departure is not none }
+
+// Takes one trip's rows, in order, and the position of an untimed one.
+fn estimate(rows: [Row], at: Int) -> Int {
+  var k = 1, rest = 1
+  while at - k >= 0 and not is_timed(rows[at - k]) { k += 1 }
+  while at + rest < rows.size and not is_timed(rows[at + rest]) { rest += 1 }
+  from = rows.get(at - k)
+  to = rows.get(at + rest)
+  match (from?.departure else from?.arrival, to?.arrival else to?.departure) {
+    (some(a), some(b)) if b >= a => second_of(a) + ((b - a) * 3600 * k).floor_div(k + rest)
+    (some(a), _) => second_of(a)
+    (none, some(b)) => second_of(b)
+    (none, none) => 0
+  }
+}
+
+fn time_and_clock(mark: Str, second: Int) -> Text {
+  clock = if second < 86_400 { hms(second) } else { "{hms(second - 86_400)} +1 day" }
+  "{mark}{hms(second)} {mark}{clock}"
+}
 
 // Takes one trip's rows, in order.
-fn line_for(rows: [Row], at: Int) -> Line {
+fn line_for(rows: [Row], at: Int, estimates: Bool) -> Line {
   row = rows[at]
   is_arrival = at == rows.size - 1 or row.pickup == 1
   shown = if is_arrival { row.arrival else row.departure } else { row.departure else row.arrival }
   if shown is some(hour) {
-    clock = if hour < 24 { "{hour}:10:00" } else { "0{hour - 24}:10:00 +1 day" }
-    return Line { hour, is_untimed: false, is_arrival, text: "{hour}:10:00 {clock} T{row.trip}" }
+    text = "{time_and_clock("", second_of(hour))} T{row.trip}"
+    return Line { second: second_of(hour), is_untimed: false, is_arrival, text }
   }
 
   left = rows[..at].filter_map(other => other.departure else other.arrival)
   reached = rows[at..].filter_map(other => other.arrival else other.departure)
-  var text = "untimed T{row.trip}"
-  if left.last() is some(hour) { text.add(" after {hour}:10:00") }
-  if reached.first() is some(hour) { text.add(" before {hour}:10:00") }
-  Line { hour: left.last() else reached.first() else 0, is_untimed: true, is_arrival, text }
+  var rest = "T{row.trip}"
+  if left.last() is some(hour) { rest.add(" after {hour}:10:00") }
+  if reached.first() is some(hour) { rest.add(" before {hour}:10:00") }
+  if estimates {
+    second = estimate(rows, at)
+    return Line {
+      second,
+      is_untimed: false,
+      is_arrival,
+      text: "{time_and_clock("~", second)} {rest}",
+    }
+  }
+
+  second = second_of(left.last() else reached.first() else 0)
+  Line { second, is_untimed: true, is_arrival, text: "untimed {rest}" }
 }
 
-fn World.expected_lines(self, day: Day) -> List<Line> {
+fn World.expected_lines(self, day: Day, estimates: Bool) -> List<Line> {
   var lines = List<Line>()
   for trip in 0..3 {
     if not @runs(trip, day) { continue }
     rows = @rows.filter(row => row.trip == trip).sorted_by(row => row.sequence)
     for at, row in rows {
-      if row.stop == 0 { lines.push(line_for(rows, at)) }
+      if row.stop == 0 { lines.push(line_for(rows, at, estimates)) }
     }
   }
 
-  lines.sorted_by(line => (line.hour, line.is_untimed))
+  lines.sorted_by(line => (line.second, line.is_untimed))
 }
 
 // Drops the route, the destination and the notes that have no time from each line of the table.
@@ -122,9 +161,11 @@ fn printed_lines(page: Str) -> List<Text> {
 }
 
 test "the printed timetable matches the model" (world: World, day: Day) {
+  estimates = each(false, true)
   date = Date.of(2027, 2, day) else panic("that's a day in February")
-  page = layout.stop_timetable(feed.read(world.files()), "S1", date) else panic("S1 is a stop")
-  lines = world.expected_lines(day)
+  page = layout.stop_timetable(feed.read(world.files()), "S1", date, estimates)
+    else panic("S1 is a stop")
+  lines = world.expected_lines(day, estimates)
   expect printed_lines(page) == lines.map(line => line.text)
 
   departures = lines.count(line => not line.is_arrival)

@@ -10,6 +10,13 @@ pub type When =
   | at(ServiceTime)
   | between(earlier: ServiceTime?, later: ServiceTime?, estimate: ServiceTime)
 
+// Returns the feed's own time, or else the estimate.
+pub fn When.time(self) -> ServiceTime {
+  match self {
+    :at(time) | :between(_, _, time) => time
+  }
+}
+
 // One line of a timetable, which is for `trips[trip].calls[call]`.
 pub data Visit { trip: Size, call: Size, when: When }
 
@@ -57,7 +64,13 @@ spec fn times_listed(visits: [Visit], trip: Int, call: Int) -> Int {
   visits.count(visit => visit.trip == trip and visit.call == call)
 }
 
-pub fn visits(trips: [Trip], calendar: Calendar, stop_ids: Set<Text>, date: Date) -> List<Visit> {
+pub fn visits(
+  trips: [Trip],
+  calendar: Calendar,
+  stop_ids: Set<Text>,
+  date: Date,
+  uses_estimates: Bool = false,
+) -> List<Visit> {
   // Each call that's made there on that date is listed once.
   claim every t, trip in trips {
     every c in 0..trip.calls.size {
@@ -97,7 +110,7 @@ pub fn visits(trips: [Trip], calendar: Calendar, stop_ids: Set<Text>, date: Date
     }
   }
 
-  found.sorted_by(visit => rank(visit.when))
+  found.sorted_by(visit => if uses_estimates { visit.when.time() } else { rank(visit.when) })
 }
 
 fn timings(trip: Trip) -> List<When> {
@@ -120,7 +133,7 @@ fn timings(trip: Trip) -> List<When> {
   found
 }
 
-// An untimed call goes just after the time at which its trip was last seen.
+// Without its estimate, an untimed call goes just after the time at which its trip was last seen.
 fn rank(when: When) -> Int {
   match when {
     :at(time) => 2 * time

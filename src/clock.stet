@@ -1,9 +1,12 @@
-// What a clock shows at a service time. This is only for display, and nothing is ordered by it.
+// Converts between service times, moments and what a clock shows.
 import time { Date, TimeOfDay }
-import zone { Zone }
+import zone { LocalTime, Zone }
 import ./service_time { ServiceTime, format }
 
 const seconds_per_day = 24 * 3600
+
+// No `Zone` is further than this from UTC, in seconds.
+const max_offset = 611_999
 
 data Reading { days_later: Int, second_of_day: Int }
 
@@ -38,7 +41,20 @@ pub fn text(local: Zone, date: Date, time: ServiceTime) -> Text {
 
 fn noon_on(local: Zone, date: Date) -> Moment {
   twelve = TimeOfDay { hour: 12, minute: 0, second: 0, ms: 0 }
-  match local.to_moment(zone.LocalTime { date, time: twelve }) {
+  match local.to_moment(LocalTime { date, time: twelve }) {
     :unique(moment) | :ambiguous(moment, _) | :skipped(_, moment) => moment
+  }
+}
+
+// Returns the first moment when the clock shows `wall` or anything later. So a repeated time means
+// its first showing, and a skipped one means the jump.
+pub fn first_showing(local: Zone, wall: LocalTime) -> Moment {
+  target = wall.date.at(wall.time)
+  var since = target - Duration.from_seconds(max_offset)
+  loop {
+    due = max(since, target - Duration.from_seconds(local.offset_at(since).seconds))
+    change = local.next_change(since) else return due
+    if due < change { return due }
+    since = change
   }
 }

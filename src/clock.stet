@@ -6,7 +6,7 @@ import ./service_time { ServiceTime, format }
 const seconds_per_day = 24 * 3600
 
 // No `Zone` is further than this from UTC, in seconds.
-const max_offset = 611_999
+pub const max_offset = 611_999
 
 data Reading { days_later: Int, second_of_day: Int }
 
@@ -21,12 +21,15 @@ fn reading(seconds: Int) -> Reading {
   }
 }
 
-// GTFS counts from 12 hours before noon, which isn't midnight on a day when the clocks change. So a
-// time on the other side of a change from noon is moved by it, and shown with its zone's letters.
+// GTFS counts from 12 hours before noon, which isn't midnight on a day when the clocks change.
+pub fn service_start(local: Zone, date: Date) -> Moment { noon_on(local, date) - 12h }
+
+// A time on the other side of a clock change from noon is moved by it, and shown with its zone's
+// letters.
 pub fn text(local: Zone, date: Date, time: ServiceTime) -> Text {
-  noon = noon_on(local, date)
-  offset = local.offset_at(noon - 12h + Duration.from_seconds(time))
-  shift = offset.seconds - local.offset_at(noon).seconds
+  start = service_start(local, date)
+  offset = local.offset_at(start + Duration.from_seconds(time))
+  shift = offset.seconds - local.offset_at(start + 12h).seconds
   shown = reading(time + shift)
 
   var words = format(shown.second_of_day)

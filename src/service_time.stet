@@ -1,8 +1,10 @@
 // Times as GTFS gives them, which count from the start of a service date and don't wrap at
 // midnight.
 
+pub const limit = 1000 * 3600
+
 // Seconds, up to 999:59:59. GTFS writes two digits of hours, but the longest trains need three.
-pub type ServiceTime = Int where 0 <= it < 1000 * 3600
+pub type ServiceTime = Int where 0 <= it < limit
 
 // Reads HH:MM:SS, where the hours may have one to three digits.
 pub fn parse(text: Str) -> ServiceTime? {

@@ -113,6 +113,19 @@ pub fn visits(
   found.sorted_by(visit => if uses_estimates { visit.when.time() } else { rank(visit.when) })
 }
 
+// Returns each call at these stops, whatever dates its trip runs on.
+pub fn visits_on_any_date(trips: [Trip], stop_ids: Set<Text>) -> List<Visit> {
+  var found = List<Visit>()
+  for t, trip in trips {
+    whens = timings(trip)
+    for c, call in trip.calls {
+      if stop_ids.has(call.stop_id) { found.push(Visit { trip: t, call: c, when: whens[c] }) }
+    }
+  }
+
+  found
+}
+
 fn timings(trip: Trip) -> List<When> {
   claim result.size == trip.calls.size
   claim every at, when in result { has_time_of(when, trip, at) }

@@ -7,21 +7,55 @@ import ./clock
 import ./feed { Feed }
 import ./service_time { format }
 import ./timetable { Visit, When }
-import ./trips { Pickup }
+import ./trips { Pickup, Trip }
 
 const stop_column = 2
 
-// Returns none if the feed has no such stop or station. A station's covers all of its platforms.
+// Only a place that trips may call at, or a station, is ever said to have departures or none.
+spec fn is_listable(feed: Feed, stop_id: Str) -> Bool {
+  feed.stops.by_id.get(stop_id) is some(place) and place.kind is none | some(:platform | :station)
+}
+
+// These are just that stop, or that station and its platforms.
+spec fn are_ids_for(ids: Set<Text>, feed: Feed, stop_id: Str) -> Bool {
+  every id: Text {
+    ids.has(id)
+      == (id == stop_id
+        or (feed.stops.by_id.get(stop_id)?.kind == :station and feed.stops.is_inside(id, stop_id)))
+  }
+}
+
+// A stop, or a station with all of its platforms.
+data Place { title: Text, is_station: Bool, stop_ids: Set<Text> }
+
+fn find_place(feed: Feed, stop_id: Str) -> Place? {
+  stop = try feed.stops.by_id.get(stop_id)
+  if stop.kind is some(:entrance | :node | :boarding_area) { return none }
+  is_station = stop.kind == :station
+  stop_ids = if is_station { feed.stops.with_children(stop_id) } else { Set.of([copy stop_id]) }
+  Place { title: "{stop.name} ({stop_id})", is_station, stop_ids }
+}
+
+// Only a station's table keeps the column for the stop.
+fn Place.format_table(self, take rows: List<List<Text>>) -> Text {
+  if not @is_station {
+    for edit cells in rows { _ = cells.remove(stop_column) }
+  }
+
+  unicode.format_table(rows, [])
+}
+
+// A feed with no valid zone has had an error for that. UTC gives clock times with no changes.
+fn zone_of(feed: Feed) -> Zone { feed.zone else Zone.new_utc() }
+
+// Returns none if the feed has no such stop or station.
 pub fn stop_timetable(
   feed: Feed,
   stop_id: Str,
   date: Date,
   shows_estimates: Bool = false,
 ) -> Text? {
-  // Only a place that trips may call at, or a station, is ever said to have departures or none.
-  claim (result is not none)
-    == (feed.stops.by_id.get(stop_id) is some(place)
-      and place.kind is none | some(:platform | :station))
+  claim (result is not none) == is_listable(feed, stop_id)
   claim if result is not none { timetable.visits called }
 
   // The visits are those of the whole feed, on that date, to that stop or that station's platforms.
@@ -30,44 +64,38 @@ pub fn stop_timetable(
       and identical(calendar, feed.calendar)
       and day == date
       and uses_estimates == shows_estimates
-      and every id: Text {
-        ids.has(id)
-          == (id == stop_id
-            or (feed.stops.by_id.get(stop_id)?.kind == :station
-              and feed.stops.is_inside(id, stop_id)))
-      }
+      and are_ids_for(ids, feed, stop_id)
   }
 
   claim before clock.text(shown_in, day, _) {
     day == date and if feed.zone is some(agency_zone) { identical(shown_in, agency_zone) }
   }
 
-  stop = try feed.stops.by_id.get(stop_id)
-  if stop.kind is some(:entrance | :node | :boarding_area) { return none }
-  is_station = stop.kind == :station
-  stop_ids = if is_station { feed.stops.with_children(stop_id) } else { Set.of([copy stop_id]) }
-  visits = timetable.visits(feed.trips, feed.calendar, stop_ids, date, shows_estimates)
-  day = day_names[date.weekday() - 1]
-  weekday = day.first_bytes(1).upper_ascii() + day.last_bytes(day.size - 1)
-  title = printable("{stop.name} ({stop_id}), service date {weekday} {date}")
+  place = try find_place(feed, stop_id)
+  visits = timetable.visits(feed.trips, feed.calendar, place.stop_ids, date, shows_estimates)
+  title = printable("{place.title}, service date {with_weekday(date)}")
   if visits.is_empty() { return "{title}\n\n{why_empty(feed, date)}\n" }
 
-  // A feed with no valid zone has had an error for that. UTC gives clock times with no changes.
-  local = feed.zone else Zone.new_utc()
+  local = zone_of(feed)
   var rows: List<List<Text>> = [["Time", "Clock", "Stop", "Route", "To", "Trip", "Notes"]]
   for visit in visits { rows.push(row(feed, local, date, visit, shows_estimates)) }
-  if not is_station {
-    for edit cells in rows { _ = cells.remove(stop_column) }
-  }
+  "{title}\n\n{place.format_table(rows)}\n{totals(feed, visits)}\n"
+}
 
-  "{title}\n\n{unicode.format_table(rows, [])}\n{totals(feed, visits)}\n"
+fn with_weekday(date: Date) -> Text {
+  day = day_names[date.weekday() - 1]
+  "{day.first_bytes(1).upper_ascii()}{day.last_bytes(day.size - 1)} {date}"
 }
 
 // Makes text safe for a terminal in the same way as the table's cells.
 fn printable(take text: Text) -> Text { unicode.format_table([[text]], []).trim_suffix("\n") }
 
+fn is_idle(feed: Feed, date: Date) -> Bool {
+  not feed.trips.any(trip => feed.calendar.runs(trip.service_id, date))
+}
+
 fn why_empty(feed: Feed, date: Date) -> Str {
-  if feed.trips.any(trip => feed.calendar.runs(trip.service_id, date)) { return "No departures." }
+  if not is_idle(feed, date) { return "No departures." }
   "No departures. None of the feed's trips runs on this date."
 }
 
@@ -79,7 +107,7 @@ fn row(feed: Feed, local: Zone, date: Date, visit: Visit, shows_estimates: Bool)
     if has_time { marked(when, format(when.time())) } else { "untimed" },
     if has_time { marked(when, clock.text(local, date, when.time())) } else { "" },
     trip.calls[visit.call].stop_id,
-    feed.routes.names.get(trip.route_id) else trip.route_id,
+    route_name(feed, trip),
     destination(feed, visit),
     trip.id,
     notes(feed, visit).join("; "),
@@ -91,6 +119,10 @@ fn marked(when: When, take time: Text) -> Text {
     :at(_) => time
     :between(_, _, _) => "~{time}"
   }
+}
+
+fn route_name(feed: Feed, trip: Trip) -> Text {
+  feed.routes.names.get(trip.route_id) else trip.route_id
 }
 
 fn destination(feed: Feed, visit: Visit) -> Text {

@@ -91,14 +91,15 @@ fn why_no_timetable(feed: Feed, stop_id: Str) -> LogLine {
   "gtfs: {stop_id} isn't a stop or a station; try its parent_station {place.parent_id}"
 }
 
-fn departures(folder: Path, stop_id: Str, date_text: Str, options: Departures) -> u8 {
+// `lay_out` returns none if it refuses the stop.
+fn print_timetable(folder: Path, stop_id: Str, lay_out: pure fn(Feed) -> Text?) -> u8 {
   // No timetable is printed until all of the feed's errors have been.
   claim before io.with_stdout(_) {
     last feed.read returned loaded and has_printed_errors(loaded.problems.found)
   }
 
   // Nor is one printed in any other way.
-  claim never uses Stdout except [io.with_stdout, cli.report]
+  claim never uses Stdout except [io.with_stdout]
 
   claim if succeeds {
     io.with_stdout never called
@@ -110,22 +111,34 @@ fn departures(folder: Path, stop_id: Str, date_text: Str, options: Departures) -
     io.with_stdout never called or (last feed.read returned loaded and loaded.has_whole_trips())
   }
 
+  names = io.list_names(folder)
+  loaded = feed.read(read_files(folder, names), names)
+  print_errors(loaded.problems.found)
+  text = lay_out(loaded) else return io.report(exit_trouble, why_no_timetable(loaded, stop_id))
+
+  io.with_stdout(add => add(text))
+  if left_out.frequencies_note(names) is some(note) { print_to_stderr(note) }
+  if not has_errors(loaded) { return 0 }
+  io.report(exit_feed_errors, "gtfs: the feed has errors, so this timetable may be wrong")
+}
+
+fn departures(folder: Path, stop_id: Str, date_text: Str, options: Departures) -> u8 {
+  claim never uses Stdout except [print_timetable, cli.report]
+  claim if succeeds {
+    print_timetable never called or last print_timetable returned result
+  }
+
   date = Date.parse(date_text)
     else calendar.parse_date(date_text)
     else return cli.report(
       cli.invalid("gtfs", "DATE has to be a real date, as in 2027-01-15 or 20270115")
     )
 
-  names = io.list_names(folder)
-  loaded = feed.read(read_files(folder, names), names)
-  print_errors(loaded.problems.found)
-  text = layout.stop_timetable(loaded, stop_id, date, options.estimate)
-    else return io.report(exit_trouble, why_no_timetable(loaded, stop_id))
-
-  io.with_stdout(add => add(text))
-  if left_out.frequencies_note(names) is some(note) { print_to_stderr(note) }
-  if not has_errors(loaded) { return 0 }
-  io.report(exit_feed_errors, "gtfs: the feed has errors, so this timetable may be wrong")
+  print_timetable(
+    folder,
+    stop_id,
+    loaded => layout.stop_timetable(loaded, stop_id, date, options.estimate),
+  )
 }
 
 fn run(command: Command) -> u8 {

@@ -42,6 +42,14 @@ pub fn text(local: Zone, date: Date, time: ServiceTime) -> Text {
   words
 }
 
+// Returns what the calendar and the clock show, the latter with the zone's letters. `Zone.format`
+// won't do, as it clamps a moment that's past the year 9999 in UTC, though not in the zone.
+pub fn date_and_time(local: Zone, moment: Moment) -> (Date, Text) {
+  offset = local.offset_at(moment)
+  shown = moment + Duration.from_seconds(offset.seconds)
+  (time.date(shown), "{format(shown.seconds().floor_mod(seconds_per_day))} {offset.name}")
+}
+
 fn noon_on(local: Zone, date: Date) -> Moment {
   twelve = TimeOfDay { hour: 12, minute: 0, second: 0, ms: 0 }
   match local.to_moment(LocalTime { date, time: twelve }) {

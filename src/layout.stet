@@ -1,13 +1,15 @@
-// Lays out a stop's timetable as text.
+// Lays out a stop's timetable or board as text.
 import time { Date }
 import unicode
-import zone { Zone }
+import zone { LocalTime, Zone }
+import ./board { Entry }
 import ./calendar { day_names }
 import ./clock
 import ./feed { Feed }
 import ./service_time { format }
 import ./timetable { Visit, When }
 import ./trips { Pickup, Trip }
+import ./window { Window }
 
 const stop_column = 2
 
@@ -82,6 +84,38 @@ pub fn stop_timetable(
   "{title}\n\n{place.format_table(rows)}\n{totals(feed, visits)}\n"
 }
 
+// Returns none if the feed has no such stop or station.
+pub fn stop_board(feed: Feed, stop_id: Str, window: Window) -> Text? {
+  place = try find_place(feed, stop_id)
+  local = zone_of(feed)
+  from = clock.first_showing(local, window.from)
+  to = clock.first_showing(local, window.to)
+  entries = board.entries(feed.trips, feed.calendar, place.stop_ids, local, from, to)
+  title =
+    printable("{place.title}, from {day_and_time(window.from)} until {day_and_time(window.to)}")
+  "{title}\n\n{board_table(feed, place, local, entries)}\n{idle_notes(feed, window)}"
+}
+
+fn board_table(feed: Feed, place: Place, local: Zone, entries: [Entry]) -> Text {
+  if entries.is_empty() { return "No departures." }
+  var rows: List<List<Text>> = [
+    ["Date", "Clock", "Stop", "Route", "To", "Trip", "Service date", "Time", "Notes"],
+  ]
+  for entry in entries { rows.push(board_row(feed, local, entry)) }
+  "{place.format_table(rows)}\n{totals(feed, entries.map(entry => entry.visit))}"
+}
+
+fn idle_notes(feed: Feed, window: Window) -> Text {
+  window.dates()
+    .filter(date => is_idle(feed, date))
+    .map(date => "None of the feed's trips runs on service date {date}.\n")
+    .join("")
+}
+
+fn day_and_time(wall: LocalTime) -> Text {
+  "{with_weekday(wall.date)} {wall.time.hour.zero_pad(2)}:{wall.time.minute.zero_pad(2)}"
+}
+
 fn with_weekday(date: Date) -> Text {
   day = day_names[date.weekday() - 1]
   "{day.first_bytes(1).upper_ascii()}{day.last_bytes(day.size - 1)} {date}"
@@ -110,6 +144,23 @@ fn row(feed: Feed, local: Zone, date: Date, visit: Visit, shows_estimates: Bool)
     route_name(feed, trip),
     destination(feed, visit),
     trip.id,
+    notes(feed, visit).join("; "),
+  ]
+}
+
+fn board_row(feed: Feed, local: Zone, entry: Entry) -> List<Text> {
+  visit = entry.visit
+  trip = feed.trips[visit.trip]
+  (date, time) = clock.date_and_time(local, entry.moment)
+  [
+    "{date}",
+    marked(visit.when, time),
+    trip.calls[visit.call].stop_id,
+    route_name(feed, trip),
+    destination(feed, visit),
+    trip.id,
+    "{entry.date}",
+    marked(visit.when, format(visit.when.time())),
     notes(feed, visit).join("; "),
   ]
 }

@@ -196,3 +196,35 @@ test "an untimed stop still goes by when its trip left a stop with no pickup" {
     "untimed             10     Third  A     after 08:10:00; before 08:20:00",
   ]
 }
+
+fn board_of(files: Files, from: Str, to: Str) -> Text {
+  stop_board(feed.read(files), "S1", window.parse(from, to)) else panic("that's a stop")
+}
+
+test "a board is in the agency's zone, or in UTC if it has no valid one" {
+  (name, shown): (Str, Str) = each(
+    ("America/New_York", "03:30:00 EDT"),
+    ("Asia/Kathmandu", "02:30:00 +0545"),
+    ("Mars/Olympus", "02:30:00 UTC"),
+  )
+  expect board_of(in_zone(name), "2027-03-14T00:00", "2027-03-14T04:00").lines()[3]
+    == "2027-03-14  {shown}  10     Second  T     2027-03-13    26:30:00"
+}
+
+test "a window within a skipped hour is empty, and its title is as it was written" {
+  expect board_of(in_zone("America/New_York"), "2027-03-14T02:00", "2027-03-14T02:45") == """
+    First (S1), from Sunday 2027-03-14 02:00 until Sunday 2027-03-14 02:45
+
+    No departures.
+    None of the feed's trips runs on service date 2027-03-14.
+
+    """
+}
+
+test "a board shows the last evening of the year 9999, when UTC is past it" {
+  var files = sample()
+  files[:calendar_dates] = file_of(["service_id,date,exception_type", "WK,99991231,1"])
+  files[:stop_times] = file_of([stop_times_header, "T,1,S1,,23:00:00", "T,2,S2,,23:10:00"])
+  expect board_of(files, "9999-12-31T22:00", "9999-12-31T23:59").lines()[3]
+    == "9999-12-31  23:00:00 EST  10     Second  T     9999-12-31    23:00:00"
+}

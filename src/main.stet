@@ -7,6 +7,7 @@ import ./feed { Feed, Files }
 import ./layout
 import ./left_out
 import ./problems { File, Problem }
+import ./window
 
 // Validates a GTFS Schedule feed, and prints its stops' timetables.
 // Fares, shapes, transfers, frequency-based trips and live updates are left out.
@@ -16,6 +17,8 @@ type Command =
   | check(folder: cli.File)  // report bad values and broken references
   // list what leaves on a service date
   | departures(folder: cli.File, stop_id: Text, date: Text, Departures)
+  // list what leaves between two clock times, written as 2027-01-15T23:00
+  | board(folder: cli.File, stop_id: Text, from: Text, to: Text)
 
 data Departures {
   estimate: Bool,  // estimate times for untimed stops, marked with ~
@@ -141,10 +144,21 @@ fn departures(folder: Path, stop_id: Str, date_text: Str, options: Departures) -
   )
 }
 
+fn board(folder: Path, stop_id: Str, from: Str, to: Str) -> u8 {
+  claim never uses Stdout except [print_timetable, cli.report]
+  claim if succeeds {
+    print_timetable never called or (last print_timetable returned code and result == code)
+  }
+
+  ends = window.parse(from, to) catch e { return cli.report(cli.invalid("gtfs", e.message)) }
+  print_timetable(folder, stop_id, loaded => layout.stop_board(loaded, stop_id, ends))
+}
+
 fn run(command: Command) -> u8 {
   match command {
     :check(folder) => check(folder.path())
     :departures(folder, stop_id, date, options) => departures(folder.path(), stop_id, date, options)
+    :board(folder, stop_id, from, to) => board(folder.path(), stop_id, from, to)
   }
 }
 

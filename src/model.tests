@@ -6,13 +6,26 @@ import ./feed { Files }
 import ./layout
 import ./problems { File }
 import ./samples { calendar_header, file_of, sample, stop_times_header }
+import ./window
 
 // The ranges are small, so that rows often share a service, a day, a stop or a time.
-type Day = Int where 1 <= it <= 10  // in February 2027, which starts on a Monday
+type Day = Int where 1 <= it <= 10  // of a season
 type Pick = Int where 0 <= it <= 2
 type PickupType = Int where 0 <= it <= 3
-type Hour = Int where 21 <= it <= 26
+type Hour = Int where 0 <= it <= 49, it <= 2 or 21 <= it <= 26 or it == 49
 type Few<T> = List<T> where it.size <= 30
+
+// Each starts on a Monday in 2027. On its day 7, at `change` o'clock in UTC, New York's clocks go
+// from `before` hours behind UTC to `after`.
+table Season | month: Int | monday: Int | change: Int | before: Int | after: Int {
+  winter     | 2          | 1           | 0           | 5           | 5
+  spring     | 3          | 8           | 7           | 5           | 4
+  autumn     | 11         | 1           | 6           | 4           | 5
+}
+
+fn Season.date(self, day: Int) -> Text {
+  "2027-{@month.zero_pad(2)}-{(@monday + day - 1).zero_pad(2)}"
+}
 
 data Pattern { days: [Bool; 7], first: Day, last: Day }
 data Change { service: Pick, day: Day, is_added: Bool }
@@ -29,23 +42,26 @@ data Row {
 // Trip n has the service `services[n]`.
 data World { patterns: [Pattern?; 3], changes: Few<Change>, services: [Pick; 3], rows: Few<Row> }
 
-fn gtfs_date(day: Int) -> Text { "202702{day.zero_pad(2)}" }
+fn Season.gtfs_date(self, day: Int) -> Text { @date(day).replace("-", "") }
 
 fn gtfs_time(hour: Hour?) -> Text {
   if hour is some(given) { "{given}:10:00" } else { "" }
 }
 
-fn World.files(self) -> Files {
+fn World.files(self, season: Season = :winter) -> Files {
   var weeks: List<Text> = [calendar_header]
   for service, entry in @patterns {
     pattern = entry else continue
     days = pattern.days.map(runs => if runs { "1" } else { "0" }).join(",")
-    weeks.push("V{service},{days},{gtfs_date(pattern.first)},{gtfs_date(pattern.last)}")
+    weeks.push(
+      "V{service},{days},{season.gtfs_date(pattern.first)},{season.gtfs_date(pattern.last)}"
+    )
   }
 
   var dates: List<Text> = ["service_id,date,exception_type"]
   for change in @changes {
-    dates.push("V{change.service},{gtfs_date(change.day)},{if change.is_added { 1 } else { 2 }}")
+    code = if change.is_added { 1 } else { 2 }
+    dates.push("V{change.service},{season.gtfs_date(change.day)},{code}")
   }
 
   var trips: List<Text> = ["route_id,service_id,trip_id"]
@@ -65,7 +81,7 @@ fn World.files(self) -> Files {
   files
 }
 
-fn World.runs(self, trip: Pick, day: Day) -> Bool {
+fn World.runs(self, trip: Pick, day: Int) -> Bool {
   service = @services[trip]
   for change in @changes {
     if change.service == service and change.day == day { return change.is_added }
@@ -77,7 +93,7 @@ fn World.runs(self, trip: Pick, day: Day) -> Bool {
 }
 
 // A line of the table. An untimed one is sorted just after its `second`.
-data Line { second: Int, is_untimed: Bool, is_arrival: Bool, text: Text }
+data Line { second: Int, is_untimed: Bool, is_arrival: Bool, mark: Text, trip: Pick, notes: Text }
 
 fn second_of(hour: Int) -> Int { hour * 3600 + 600 }
 
@@ -102,38 +118,31 @@ fn estimate(rows: [Row], at: Int) -> Int {
   }
 }
 
-fn time_and_clock(mark: Str, second: Int) -> Text {
-  clock = if second < 86_400 { hms(second) } else { "{hms(second - 86_400)} +1 day" }
-  "{mark}{hms(second)} {mark}{clock}"
+fn Line.text(self) -> Text {
+  if @is_untimed { return "untimed T{@trip}{@notes}" }
+  days = ["", " +1 day", " +2 days"][@second / 86_400]
+  "{@mark}{hms(@second)} {@mark}{hms(@second % 86_400)}{days} T{@trip}{@notes}"
 }
 
 // Takes one trip's rows, in order.
 fn line_for(rows: [Row], at: Int, estimates: Bool) -> Line {
   row = rows[at]
   is_arrival = at == rows.size - 1 or row.pickup == 1
+  line = Line { second: 0, is_untimed: false, is_arrival, mark: "", trip: row.trip, notes: "" }
   shown = if is_arrival { row.arrival else row.departure } else { row.departure else row.arrival }
-  if shown is some(hour) {
-    text = "{time_and_clock("", second_of(hour))} T{row.trip}"
-    return Line { second: second_of(hour), is_untimed: false, is_arrival, text }
-  }
+  if shown is some(hour) { return Line { ..line, second: second_of(hour) } }
 
   left = rows[..at].filter_map(other => other.departure else other.arrival)
   reached = rows[at..].filter_map(other => other.arrival else other.departure)
-  var rest = "T{row.trip}"
-  if left.last() is some(hour) { rest.add(" after {hour}:10:00") }
-  if reached.first() is some(hour) { rest.add(" before {hour}:10:00") }
+  var notes = ""
+  if left.last() is some(hour) { notes.add(" after {hms(second_of(hour))}") }
+  if reached.first() is some(hour) { notes.add(" before {hms(second_of(hour))}") }
   if estimates {
-    second = estimate(rows, at)
-    return Line {
-      second,
-      is_untimed: false,
-      is_arrival,
-      text: "{time_and_clock("~", second)} {rest}",
-    }
+    return Line { ..line, second: estimate(rows, at), mark: "~", notes }
   }
 
-  second = second_of(left.last() else reached.first() else 0)
-  Line { second, is_untimed: true, is_arrival, text: "untimed {rest}" }
+  second = (left.last() else reached.first()).map(hour => second_of(hour)) else 0
+  Line { ..line, second, is_untimed: true, notes }
 }
 
 fn World.expected_lines(self, day: Day, estimates: Bool) -> List<Line> {
@@ -166,12 +175,89 @@ test "the printed timetable matches the model" (world: World, day: Day) {
   page = layout.stop_timetable(feed.read(world.files()), "S1", date, estimates)
     else panic("S1 is a stop")
   lines = world.expected_lines(day, estimates)
-  expect printed_lines(page) == lines.map(line => line.text)
+  expect printed_lines(page) == lines.map(line => line.text())
 
   departures = lines.count(line => not line.is_arrival)
   expect page.contains(
     if lines.is_empty() { "\nNo departures" } else { "\n{departures} departure" }
   )
+}
+
+// The model's moments and clock times are seconds since the midnight that starts day 0.
+fn Season.hours_behind(self, moment: Int) -> Int {
+  if moment < (7 * 24 + @change) * 3600 { @before } else { @after }
+}
+
+fn Season.shown_at(self, moment: Int) -> Int { moment - @hours_behind(moment) * 3600 }
+
+fn Season.first_moment(self, shown: Int) -> Int {
+  var moment = shown
+  while @shown_at(moment) < shown { moment += 60 }
+  moment
+}
+
+fn Season.written(self, shown: Int) -> Text {
+  "{@date(shown / 86_400)}T{hms(shown % 86_400).first_bytes(5)}"
+}
+
+// Returns the rows and the notes on idle dates, as `printed_board` does.
+fn World.expected_board(self, season: Season, from: Int, to: Int) -> List<Text> {
+  var rows = List<(Int, Text)>()
+  for day in 1..=10 {
+    start = season.first_moment(day * 86_400 + 12 * 3600) - 12 * 3600
+    for line in @expected_lines(day, true) {
+      moment = start + line.second
+      if moment < season.first_moment(from) or moment >= season.first_moment(to) { continue }
+      shown = season.shown_at(moment)
+      letters = if season.hours_behind(moment) == 4 { "EDT" } else { "EST" }
+      clock = "{season.date(shown / 86_400)} {line.mark}{hms(shown % 86_400)} {letters}"
+      time = "{season.date(day)} {line.mark}{hms(line.second)}"
+      rows.push((moment, "{clock} T{line.trip} {time}{line.notes}"))
+    }
+  }
+
+  var lines = rows.sorted_by(row => row.0).map(row => copy row.1)
+  for day in from / 86_400..=(to - 1) / 86_400 {
+    if [0, 1, 2].any(trip => @runs(trip, day)) { continue }
+    lines.push("None of the feed's trips runs on service date {season.date(day)}.")
+  }
+
+  lines
+}
+
+// Drops the title, the header and the total, and from each row what `printed_lines` does.
+fn World.printed_board(self, season: Season, from: Int, to: Int) -> List<Text> {
+  ends = window.parse(season.written(from), season.written(to))
+  page = layout.stop_board(feed.read(@files(season)), "S1", ends) else panic("S1 is a stop")
+  page.lines().filter_map(line => {
+    if line.starts_with("None") { return copy line }
+    if not line.starts_with("2027") { return none }
+    words = line.words().map(word => word.trim_suffix(";"))
+    times = words[8..].filter(word => word is "after" | "before" or word.has(':'))
+    (words[..3] + words[5..8] + times).join(" ")
+  })
+}
+
+// A clock time in steps of ten minutes, from 21:00 to 03:00, on a night around the change.
+type Night = Int where 5 <= it <= 9
+type Step = Int where -18 <= it <= 18
+data End { night: Night, step: Step }
+
+fn End.shown(self) -> Int { @night * 86_400 + @step * 600 }
+
+test "the printed board matches the model" (world: World, ends: [End; 2]) {
+  season = each(Season.all)
+  times = ends.map(end => end.shown()).sorted()
+  (from, to) = (times[0], times[1] + 600)
+  expect world.printed_board(season, from, to) == world.expected_board(season, from, to)
+}
+
+test "back-to-back boards have the rows of one long one" (world: World, step: Step) {
+  season = each(Season.all)
+  (from, cut, to) = (3 * 86_400, End { night: 7, step }.shown(), 10 * 86_400)
+  halves = world.printed_board(season, from, cut) + world.printed_board(season, cut, to)
+  expect halves.filter(line => line.starts_with("2027"))
+    == world.printed_board(season, from, to).filter(line => line.starts_with("2027"))
 }
 
 test "each step back in time is reported on its own line" (world: World) {
@@ -215,9 +301,11 @@ test "a damaged feed is read to its end, and each problem has a real line" (
     files[file] = concat([contents[..at], damage.bytes, contents[at + 1..]])
   }
 
+  week = window.parse("2027-01-08T00:00", "2027-01-15T00:00")
   found = tasks.isolated(limits: tasks.Limits { cpu: :total(5s), memory: 1 << 28 }, () => {
     loaded = feed.read(files)
     _ = layout.stop_timetable(loaded, "S1", Date { year: 2027, month: 1, day: 15 })
+    _ = layout.stop_board(loaded, "S1", week)
     copy loaded.problems.found
   })
 

@@ -23,7 +23,9 @@ awk -v trips="$trips" 'BEGIN {
 }'
 cd ..
 
+start=$(date +%s)
 "$PROGRAM" departures feed stop-0 2027-01-15 > out
+limit=$((2 * ($(date +%s) - start + 1) + 2))
 test "$(tail -n 1 out | tr -d ,)" = "$((trips / 2)) departures"
 grep '^[0-9][0-9]:' out | cut -c 1-8 | sort -c
 
@@ -32,6 +34,21 @@ awk -v trips="$trips" 'BEGIN {
   for (t = 0; t < trips; t += 2) printf "%02d:00:%02d trip-%d\n", 4 + t % 23, t % 60, t
 }' | sort > expected
 awk '/^[0-9][0-9]:/ { print $1, $NF }' out | sort | cmp - expected
+
+# The longest board has each trip of both dates once, in order, and takes about as long.
+start=$(date +%s)
+"$PROGRAM" board feed stop-0 2027-01-10T00:00 2027-01-17T23:59 > out
+seconds=$(($(date +%s) - start))
+test "$seconds" -le "$limit" || { echo "the board took $seconds s, and the limit is $limit s"; exit 1; }
+grep '^2027' out | cut -c 1-20 | sort -c
+awk -v trips="$trips" 'BEGIN {
+  for (t = 0; t < trips; t++) {
+    date = 15 + t % 2
+    hour = 4 + t % 23
+    printf "2027-01-%d %02d:00:%02d trip-%d 2027-01-%d\n", date + int(hour / 24), hour % 24, t % 60, t, date
+  }
+}' | sort > expected
+awk '/^2027/ { print $1, $2, $(NF - 2), $(NF - 1) }' out | sort | cmp - expected
 
 echo 'trip-0,03:00:00,03:00:00,stop-1,40' >> feed/stop_times.txt
 code=0

@@ -33,6 +33,13 @@ expect_exit 0 "$PROGRAM" departures feed CENTRAL 2027-01-18
 expect_text out holiday
 expect_text out '1 departure'
 
+expect_exit 0 "$PROGRAM" departures --estimate feed MARKET 2027-01-15
+expect_text out '~17:12:30  ~17:12:30'
+
+expect_exit 0 "$PROGRAM" board feed MARKET 2027-01-15T23:00 2027-01-16T02:00
+expect_text out '2027-01-16  01:10:00 EST  N1'
+expect_text out '2 departures'
+
 sed 's/25:10:00/01:10:00/g' feed/stop_times.txt > wrapped
 mv wrapped feed/stop_times.txt
 expect_exit 1 "$PROGRAM" check feed
@@ -40,6 +47,8 @@ expect_text out 'stop_times.txt:3: error: time runs backward: arrival_time 01:10
 
 # If the errors can't be printed, here since standard error is read-only, there's no timetable.
 expect_exit 2 sh -c '"$0" departures feed MARKET 2027-01-15 2< /dev/null' "$PROGRAM"
+test ! -s out
+expect_exit 2 sh -c '"$0" board feed MARKET 2027-01-15T23:00 2027-01-16T02:00 2< /dev/null' "$PROGRAM"
 test ! -s out
 
 mkdir empty

@@ -134,6 +134,10 @@ fn why_empty(feed: Feed, date: Date) -> Str {
 }
 
 fn row(feed: Feed, local: Zone, date: Date, visit: Visit, shows_estimates: Bool) -> List<Text> {
+  // Time and Clock have ~ exactly when they show an estimate.
+  spec is_estimate = shows_estimates and visit.when is :between(_, _, _)
+  claim result[0].starts_with("~") == is_estimate and result[1].starts_with("~") == is_estimate
+
   trip = feed.trips[visit.trip]
   when = visit.when
   has_time = shows_estimates or when is :at(_)
@@ -149,6 +153,10 @@ fn row(feed: Feed, local: Zone, date: Date, visit: Visit, shows_estimates: Bool)
 }
 
 fn board_row(feed: Feed, local: Zone, entry: Entry) -> List<Text> {
+  // Clock and Time have ~ exactly when they show an estimate.
+  spec is_estimate = entry.visit.when is :between(_, _, _)
+  claim result[1].starts_with("~") == is_estimate and result[7].starts_with("~") == is_estimate
+
   visit = entry.visit
   trip = feed.trips[visit.trip]
   (date, time) = clock.date_and_time(local, entry.moment)

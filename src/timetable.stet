@@ -32,7 +32,8 @@ spec fn is_served(
     and calendar.services.rows_say_runs(trip.service_id, date)
 }
 
-// It's when the trip gets in if nobody can board, and otherwise when it leaves.
+// It's when the trip gets in if nobody can board, and otherwise when it leaves. Only a call with
+// neither time has an estimate.
 spec fn has_time_of(when: When, trip: Trip, at: Int) -> Bool {
   call = trip.calls.get(at) else return false
   can_board = at < trip.calls.size - 1 and call.pickup is not :not_offered
@@ -44,7 +45,9 @@ spec fn has_time_of(when: When, trip: Trip, at: Int) -> Bool {
 
   match when {
     :at(time) => due == time or (due is none and other == time)
-    :between(_, _, _) => call.departure is none and call.arrival is none
+    :between(_, _, estimate) => call.departure is none
+      and call.arrival is none
+      and estimate == gaps.estimate_for(trip.calls, at)
   }
 }
 
@@ -78,13 +81,19 @@ pub fn visits(
     }
   }
 
-  // Nothing else is listed, and each time is the feed's own, which isn't wrapped at midnight.
+  // Nothing else is listed, and each time is the call's own, which isn't wrapped at midnight.
   claim every visit in result { belongs(visit, trips, calendar, stop_ids, date) }
 
   // So 25:10:00 comes after 23:50:00.
   claim every j in 0..result.size {
     every i in 0..j {
       if result[i].when is :at(first) and result[j].when is :at(second) { first <= second }
+    }
+  }
+
+  claim every j in 0..result.size {
+    every i in 0..j {
+      if uses_estimates { result[i].when.time() <= result[j].when.time() }
     }
   }
 
@@ -132,6 +141,13 @@ fn timings(trip: Trip) -> List<When> {
 
   var found = List<When>(), gap = Gap { start: -1, end: -1, earlier: none, later: none }
   for at, call in trip.calls {
+    invariant found.size == at and every i, when in found { has_time_of(when, trip, i) }
+    invariant if gap.end < at {
+      at == 0 or not gaps.is_untimed(trip.calls[at - 1])
+    } else {
+      gap.start < at and gap.is_in(trip.calls)
+    }
+
     shown = if trip.is_arrival(at) { call.arrives() } else { call.leaves() }
     if shown is some(time) {
       found.push(:at(time))

@@ -57,15 +57,36 @@ fn noon_on(local: Zone, date: Date) -> Moment {
   }
 }
 
+// Whether the clock shows `wall` or anything later at that moment.
+pub spec fn has_reached(local: Zone, moment: Moment, wall: LocalTime) -> Bool {
+  shown = moment.micros() + local.offset_at(moment).seconds * 1_000_000
+  shown >= wall.date.at(wall.time).micros()
+}
+
 // Returns the first moment when the clock shows `wall` or anything later. So a repeated time means
 // its first showing, and a skipped one means the jump.
 pub fn first_showing(local: Zone, wall: LocalTime) -> Moment {
+  claim has_reached(local, result, wall)
+  claim every earlier: Moment {
+    if earlier < result { not has_reached(local, earlier, wall) }
+  }
+
   target = wall.date.at(wall.time)
   var since = target - Duration.from_seconds(max_offset)
   loop {
+    invariant every earlier: Moment {
+      if earlier < since { not has_reached(local, earlier, wall) }
+    }
+
     due = max(since, target - Duration.from_seconds(local.offset_at(since).seconds))
     change = local.next_change(since) else return due
     if due < change { return due }
     since = change
   }
+}
+
+// A later clock time never stands for an earlier moment, even when the clocks go back.
+pub proof fn keeps_order(local: Zone, first: LocalTime, second: LocalTime) {
+  require first.date.at(first.time) <= second.date.at(second.time)
+  claim first_showing(local, first) <= first_showing(local, second)
 }

@@ -14,6 +14,16 @@ pub table Mistake | message: LogLine {
 }
 
 pub fn parse(from_text: Str, to_text: Str) -> Window {
+  claim succeeds
+    == (parse_time(from_text) is some(start)
+      and parse_time(to_text) is some(end)
+      and start.date.at(start.time) < end.date.at(end.time)
+      and time.days_between(start.date, end.date) <= 7)
+
+  claim if succeeds {
+    parse_time(from_text) == result.from and parse_time(to_text) == result.to
+  }
+
   from = parse_time(from_text) else fail Mistake.bad_time
   to = parse_time(to_text) else fail Mistake.bad_time
   if (to.date, to.time) <= (from.date, from.time) { fail Mistake.not_later }

@@ -22,7 +22,11 @@ fn reading(seconds: Int) -> Reading {
 }
 
 // GTFS counts from 12 hours before noon, which isn't midnight on a day when the clocks change.
-pub fn service_start(local: Zone, date: Date) -> Moment { noon_on(local, date) - 12h }
+pub fn service_start(local: Zone, date: Date) -> Moment {
+  claim (result.micros() - date.start_of_day().micros()).abs() <= max_offset * 1_000_000
+
+  noon_on(local, date) - 12h
+}
 
 // A time on the other side of a clock change from noon is moved by it, and shown with its zone's
 // letters.

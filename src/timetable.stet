@@ -20,7 +20,7 @@ pub fn When.time(self) -> ServiceTime {
 // One line of a timetable, which is for `trips[trip].calls[call]`.
 pub data Visit { trip: Size, call: Size, when: When }
 
-spec fn is_served(
+pub spec fn is_served(
   trip: Trip,
   call: Int,
   calendar: Calendar,
@@ -51,6 +51,14 @@ spec fn has_time_of(when: When, trip: Trip, at: Int) -> Bool {
   }
 }
 
+// The time that places a call on a board.
+pub spec fn time_of(trip: Trip, at: Int) -> Int {
+  call = trip.calls.get(at) else return 0
+  can_board = at < trip.calls.size - 1 and call.pickup is not :not_offered
+  own = if can_board { call.departure else call.arrival } else { call.arrival else call.departure }
+  own else gaps.estimate_for(trip.calls, at)
+}
+
 spec fn belongs(
   visit: Visit,
   trips: [Trip],
@@ -63,7 +71,7 @@ spec fn belongs(
     and has_time_of(visit.when, trips[visit.trip], visit.call)
 }
 
-spec fn times_listed(visits: [Visit], trip: Int, call: Int) -> Int {
+pub spec fn times_listed(visits: [Visit], trip: Int, call: Int) -> Int {
   visits.count(visit => visit.trip == trip and visit.call == call)
 }
 
@@ -122,12 +130,38 @@ pub fn visits(
   found.sorted_by(visit => if uses_estimates { visit.when.time() } else { rank(visit.when) })
 }
 
+pub spec fn is_at(visit: Visit, trips: [Trip], stop_ids: Set<Text>) -> Bool {
+  visit.trip < trips.size
+    and visit.call < trips[visit.trip].calls.size
+    and stop_ids.has(trips[visit.trip].calls[visit.call].stop_id)
+    and has_time_of(visit.when, trips[visit.trip], visit.call)
+    and visit.when.time() == time_of(trips[visit.trip], visit.call)
+}
+
 // Returns each call at these stops, whatever dates its trip runs on.
 pub fn visits_on_any_date(trips: [Trip], stop_ids: Set<Text>) -> List<Visit> {
+  claim every t, trip in trips {
+    every c, call in trip.calls {
+      if stop_ids.has(call.stop_id) { times_listed(result, t, c) == 1 }
+    }
+  }
+
+  claim every visit in result { is_at(visit, trips, stop_ids) }
+
   var found = List<Visit>()
   for t, trip in trips {
     whens = timings(trip)
     for c, call in trip.calls {
+      invariant every visit in found {
+        (visit.trip < t or (visit.trip == t and visit.call < c)) and is_at(visit, trips, stop_ids)
+      }
+
+      invariant every u in 0..=t {
+        every d, other in trips[u].calls {
+          if (u < t or d < c) and stop_ids.has(other.stop_id) { times_listed(found, u, d) == 1 }
+        }
+      }
+
       if stop_ids.has(call.stop_id) { found.push(Visit { trip: t, call: c, when: whens[c] }) }
     }
   }

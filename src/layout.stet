@@ -86,6 +86,20 @@ pub fn stop_timetable(
 
 // Returns none if the feed has no such stop or station.
 pub fn stop_board(feed: Feed, stop_id: Str, window: Window) -> Text? {
+  claim (result is not none) == is_listable(feed, stop_id)
+  claim if result is not none { board.entries called }
+
+  // The entries are those of the whole feed, in that window, at that stop or that station's
+  // platforms.
+  claim before board.entries(trips, calendar, ids, shown_in, start, end) {
+    identical(trips, feed.trips)
+      and identical(calendar, feed.calendar)
+      and are_ids_for(ids, feed, stop_id)
+      and (if feed.zone is some(agency_zone) { identical(shown_in, agency_zone) })
+      and start == clock.first_showing(shown_in, window.from)
+      and end == clock.first_showing(shown_in, window.to)
+  }
+
   place = try find_place(feed, stop_id)
   local = zone_of(feed)
   from = clock.first_showing(local, window.from)

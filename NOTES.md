@@ -74,4 +74,7 @@ it has been mended. README.md lists those cases.
   what's shown.
 - A board's title has FROM and TO as they were written, even if the clocks skip them. A window that
   lies within a skipped hour is empty, and isn't a wrong command line.
+- If the clocks skip a service date's noon, as Samoa's did on 2011-12-30, its times count from 12
+  hours before noon would have been. A board shows what the clock really showed then, while a
+  timetable's Clock leaves out that jump.
 - A file that's a link to somewhere outside the feed's folder is refused.

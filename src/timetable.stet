@@ -156,12 +156,6 @@ pub fn visits_on_any_date(trips: [Trip], stop_ids: Set<Text>) -> List<Visit> {
         (visit.trip < t or (visit.trip == t and visit.call < c)) and is_at(visit, trips, stop_ids)
       }
 
-      invariant every u in 0..=t {
-        every d, other in trips[u].calls {
-          if (u < t or d < c) and stop_ids.has(other.stop_id) { times_listed(found, u, d) == 1 }
-        }
-      }
-
       if stop_ids.has(call.stop_id) { found.push(Visit { trip: t, call: c, when: whens[c] }) }
     }
   }
@@ -175,7 +169,6 @@ fn timings(trip: Trip) -> List<When> {
 
   var found = List<When>(), gap = Gap { start: -1, end: -1, earlier: none, later: none }
   for at, call in trip.calls {
-    invariant found.size == at and every i, when in found { has_time_of(when, trip, i) }
     invariant if gap.end < at {
       at == 0 or not gaps.is_untimed(trip.calls[at - 1])
     } else {

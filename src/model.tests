@@ -163,7 +163,7 @@ fn printed_lines(page: Str) -> List<Text> {
   page.lines().filter_map(line => {
     words = line.words().map(word => word.trim_suffix(";"))
     route = try words.find_where(word => word == "10")
-    if words.size < route + 3 or words[0] == "10" { return none }
+    if words.size < route + 3 or words[1].starts_with("departure") { return none }
     times = words[route + 3..].filter(word => word is "after" | "before" or word.has(':'))
     (words[..route] + [words[route + 2]] + times).join(" ")
   })
@@ -181,6 +181,21 @@ test "the printed timetable matches the model" (world: World, day: Day) {
   expect page.contains(
     if lines.is_empty() { "\nNo departures" } else { "\n{departures} departure" }
   )
+}
+
+test "a total of ten arrivals isn't taken for a row of route 10" {
+  row = Row { trip: 0, sequence: 1, stop: 0, arrival: none, departure: none, pickup: 1 }
+  world = World {
+    patterns: [none, none, none],
+    changes: [Change { service: 0, day: 1, is_added: true }],
+    services: [0, 0, 0],
+    rows: List.filled(10, row),
+  }
+
+  date = Date.of(2027, 2, 1) else panic("that's a day in February")
+  page = layout.stop_timetable(feed.read(world.files()), "S1", date) else panic("S1 is a stop")
+  expect page.ends_with("\n0 departures, and 10 arrivals with no pickup\n")
+  expect printed_lines(page) == world.expected_lines(1, false).map(line => line.text())
 }
 
 // The model's moments and clock times are seconds since the midnight that starts day 0.

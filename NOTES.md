@@ -1,7 +1,10 @@
 # Notes
 
 ## Open questions
-None.
+- Should a timetable leave out backward times after the tenth error? The ticket that shortened the
+  list leaves all the rest to `check`, but rule 4 and SPEC.md say that backward times are always
+  reported, and the ticket doesn't name them. So they're still printed, and a feed with many of them
+  still gives a long list. To shorten those too, rule 4 has to change.
 
 ## Rules that must always hold
 1. A trip is on my stop's timetable exactly when its service runs that date, once for each time that
@@ -12,9 +15,10 @@ None.
 4. I'm always told when a trip's times run backward, whichever command I run, however the rows are
    ordered, and whatever untimed stops lie between.
 5. A bad value or a broken reference is reported with its file and its true line, and doesn't hide
-   the problems in other rows.
+   the problems in other rows. `check` prints them all, and a timetable counts any that it leaves out.
 6. I never get a timetable from a feed with errors without being told so. It's printed from what
-   could be read, with the errors and exit code 1.
+   could be read, with exit code 1, after the first ten errors, any later backward times, and the
+   number of errors left out, if there are any.
 7. I never get a timetable with exit code 0 from a feed that has a trip with fewer than two stop
    times.
 8. Every time in a timetable or on a board is the feed's own, unless it's an untimed call's
@@ -25,8 +29,10 @@ None.
 11. A board lists a call once for each service date on which its service runs and its moment is in
     the window, and never otherwise. So back-to-back boards never lose or double a call, even when
     the clocks change.
+12. The errors that are printed with a timetable, and the number said to be left out, add up to the
+    number of errors that `check` reports.
 
-Rules 6 and 7 hold for a board as they do for a timetable.
+Rules 6, 7 and 12 hold for a board as they do for a timetable.
 
 Where a row can't be told apart or put in order, one error is enough, and rules 4 and 5 hold once
 it has been mended. README.md lists those cases.

@@ -1,5 +1,5 @@
 // Finds times that run backward within a trip.
-import ./problems { Problems }
+import ./problems { Problem, Problems }
 import ./service_time { ServiceTime, format }
 import ./trips { Call }
 
@@ -118,5 +118,9 @@ fn describe(last: Stamp, next: Stamp) -> Text {
   place = if last.line == next.line { "" } else { " on line {last.line}" }
   "time runs backward: {next.text()} is before {last.text()}{place}"
 }
+
+// Returns whether `check` made this problem. No other message starts with these words, or with a
+// value from the feed.
+pub fn is_report(problem: Problem) -> Bool { problem.message.starts_with("time runs backward") }
 
 fn Stamp.text(self) -> Text { "{@column.name} {format(@time)}" }

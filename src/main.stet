@@ -3,6 +3,7 @@ import cli
 import io
 import time { Date }
 import ./calendar
+import ./excerpt
 import ./feed { Feed, Files }
 import ./layout
 import ./left_out
@@ -83,9 +84,9 @@ fn print_to_stderr(line: Str) {
 fn print_errors(found: [Problem]) {
   claim if succeeds { has_printed_errors(found) }
 
-  for problem in found {
-    if problem.severity is :error { print_to_stderr(problem.text()) }
-  }
+  chosen = excerpt.of(found)
+  for problem in chosen.errors { print_to_stderr(problem.text()) }
+  if chosen.left_out_note() is some(note) { print_to_stderr(note) }
 }
 
 fn why_no_timetable(feed: Feed, stop_id: Str) -> LogLine {

@@ -57,7 +57,8 @@ test "$code" = 1
 grep -q "^stop_times.txt:$((trips * 40 + 2)): error: time runs backward" out
 test "$(tail -n 1 out)" = '1 error, 0 warnings'
 
-# However many errors there are, both commands print them all. Each trip's first stop is now unknown.
+# However many errors there are, check prints them all. A timetable comes with the first ten and the
+# backward time, which is the last of them. Each trip's first stop is now unknown.
 sed 's/^stop-0,/moved,/' feed/stops.txt > renamed
 mv renamed feed/stops.txt
 code=0
@@ -67,8 +68,21 @@ test "$(grep -c ': error: ' out)" = "$((trips + 1))"
 code=0
 "$PROGRAM" departures feed moved 2027-01-15 > /dev/null 2> err || code=$?
 test "$code" = 1
-grep ': error: ' out > expected
-grep ': error: ' err | cmp - expected
+{
+  head -n 10 out
+  grep ': error: time runs backward' out
+  echo "gtfs: $((trips - 10)) more errors; run gtfs check to see them all" | sed -E 's/([0-9])([0-9]{3}) /\1,\2 /'
+  echo 'gtfs: the feed has errors, so this timetable may be wrong'
+} | cmp - err
+
+# However many backward times there are, a timetable comes with them all. Each trip now has one.
+awk -v trips="$trips" 'BEGIN {
+  for (t = 1; t < trips; t++) print "trip-" t ",03:00:00,03:00:00,stop-1,40"
+}' >> feed/stop_times.txt
+code=0
+"$PROGRAM" departures feed moved 2027-01-15 > /dev/null 2> err || code=$?
+test "$code" = 1
+test "$(grep -c ': error: time runs backward' err)" = "$trips"
 
 # A reader of the errors that goes away ends the tool with 141, as a reader of its output does.
 { "$PROGRAM" departures feed moved 2027-01-15 2>&1 || echo $? > code; } | head -n 1 > /dev/null

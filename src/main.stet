@@ -2,12 +2,13 @@
 import cli
 import io
 import time { Date }
+import ./backward
 import ./calendar
 import ./excerpt
 import ./feed { Feed, Files }
 import ./layout
 import ./left_out
-import ./problems { File, Problem }
+import ./problems { File, Problems }
 import ./window
 
 // Validates a GTFS Schedule feed, and prints its stops' timetables.
@@ -68,9 +69,30 @@ spec fn is_on_stderr(line: Str) -> Bool {
   any Stderr.write(bytes) returned :done { bytes == "{line}\n".bytes }
 }
 
-spec fn has_printed_errors(found: [Problem]) -> Bool {
-  every problem in found {
-    if problem.severity is :error { is_on_stderr(problem.text()) }
+// Standard error has the errors that are due, and the number of the others if there are any, in
+// just that many lines.
+spec fn has_printed_errors(problems: Problems) -> Bool {
+  due = excerpt.due(problems.found)
+  left_out = problems.count(:error) - due.size
+  (every problem in due { is_on_stderr(problem.text()) })
+    and Stderr.write.calls.size == due.size + (if left_out > 0 { 1 } else { 0 })
+    and (left_out == 0
+      or is_on_stderr(
+        "gtfs: {left_out.with_noun("more error", "more errors")}; run gtfs check to see them all"
+      ))
+}
+
+// Each trip whose times run backward has an error on standard error that says so.
+spec fn has_told_of_backward_trips(feed: Feed) -> Bool {
+  every trip in feed.trips {
+    backward.runs_forward(trip.calls) or any call in trip.calls {
+      any problem in feed.problems.found {
+        problem.line == call.line
+          and problem.file is :stop_times
+          and problem.message.starts_with("time runs backward")
+          and is_on_stderr(problem.text())
+      }
+    }
   }
 }
 
@@ -81,10 +103,10 @@ fn print_to_stderr(line: Str) {
   if Stderr.write("{line}\n") is :failed(reason) { fail io.error("standard error", reason) }
 }
 
-fn print_errors(found: [Problem]) {
-  claim if succeeds { has_printed_errors(found) }
+fn print_errors(problems: Problems) {
+  claim if succeeds { has_printed_errors(problems) }
 
-  chosen = excerpt.of(found)
+  chosen = excerpt.of(problems.found)
   for problem in chosen.errors { print_to_stderr(problem.text()) }
   if chosen.left_out_note() is some(note) { print_to_stderr(note) }
 }
@@ -97,12 +119,22 @@ fn why_no_timetable(feed: Feed, stop_id: Str) -> LogLine {
 
 // `lay_out` returns none if it refuses the stop.
 fn print_timetable(folder: Path, stop_id: Str, lay_out: pure fn(Feed) -> Text?) -> u8 {
-  // No timetable is printed until all of the feed's errors have been.
+  // No timetable is printed until the list of the feed's errors has been.
   claim before io.with_stdout(_) {
-    last feed.read returned loaded and has_printed_errors(loaded.problems.found)
+    last feed.read returned loaded and has_printed_errors(loaded.problems)
   }
 
-  // Nor is one printed in any other way.
+  // However many other errors there are, they hide no trip that runs backward.
+  claim before io.with_stdout(_) {
+    last feed.read returned loaded and has_told_of_backward_trips(loaded)
+  }
+
+  // That goes for a refused ID too.
+  claim if succeeds {
+    last feed.read returned loaded and has_told_of_backward_trips(loaded)
+  }
+
+  // A timetable isn't printed in any other way.
   claim never uses Stdout except [io.with_stdout]
 
   claim if succeeds {
@@ -117,7 +149,7 @@ fn print_timetable(folder: Path, stop_id: Str, lay_out: pure fn(Feed) -> Text?) 
 
   names = io.list_names(folder)
   loaded = feed.read(read_files(folder, names), names)
-  print_errors(loaded.problems.found)
+  print_errors(loaded.problems)
   text = lay_out(loaded) else return io.report(exit_trouble, why_no_timetable(loaded, stop_id))
 
   io.with_stdout(add => add(text))

@@ -42,3 +42,45 @@ examples/night-owl, and looks up MARKET. The first five give a wrong timetable *
    CENTRAL gives that station "No departures.", since its platforms are left out.
 8. **The time zone rules are built in,** which README.md doesn't say. After a country changes them,
    clock times can be an hour out, with no warning, until the program is built with newer ones.
+
+## 2027-01-06, of e0c7dcb
+
+**No bug found.** This review looked where the one above didn't, on the built program:
+- 6,000 feeds with bad quotes, CRs or bad UTF-8 in the very rows that run backward, among short and
+  blank lines, with the columns shuffled. Each had exactly the right backward times, on their true lines.
+- Size in the other files: ten million calendar dates, a million platforms in one station, 500,000
+  weekly patterns and 200,000 agencies. Also 16,384 columns, and two million stop times that are all
+  short, misquoted or wrongly ended. The slowest run took 10 s.
+- Byte order marks, CR CR LF, semicolons, trailing commas, a last Ctrl-Z or NULs, and a repeated
+  header. Odd URLs, latitudes, dates and folder names, IDs that look like options, names in Persian,
+  Sinhala and Hebrew, and two agencies in each time zone.
+- A folder that's replaced while it's read (gap 9).
+- The zones that differed above. In six Canadian and Moroccan zones, boards agree with the 2025b data
+  from 2018 until September or November 2026, which fits rules that changed after 2025b. Moldova's
+  agreed through 2028, at the few hours that I tried. I had no other copy of 2026f to confirm it by.
+
+### For the owner to decide
+These add to the gaps above, and start from examples/night-owl too. Those from 9 to 13 can mislead
+**with exit code 0**, and `check` finds nothing in those feeds.
+
+9. **A feed that's replaced during a run can be read half old and half new.** Make a copy with the
+   IDs WEEKDAY and HOLIDAY exchanged, which has the same timetables. Switch a link between the two
+   folders every millisecond, and look up MARKET on 2027-01-15 through it. 21 of 1,000 runs gave
+   "1 departure", where both feeds have 4. It would be rare with a nightly update, and nothing
+   promises otherwise, but README.md's limits don't name it.
+10. **A station with no platforms looks like one with no service.** Empty the parent_station of C1
+    and C2, or call the column `Parent_Station`. CENTRAL then has "No departures.". Should it say
+    that the station has no platforms?
+11. **A removal that's mistyped or cut off lets cancelled trips run.** Write 20720118 for 20270118 in
+    WEEKDAY's row of calendar_dates.txt, or lose that row. MARKET has 5 departures on the holiday, and
+    not 1. README.md names the cut. The typo could get a warning, as it's outside the pattern's dates.
+12. **A stop in another time zone gets the agency's clock, unmarked.** Give MARKET the stop_timezone
+    America/Chicago. Its timetable's Clock says 06:12:00, when clocks there show 05:12. README.md and
+    NOTES.md say so, but the timetable doesn't name the zone, as a board does.
+13. **An extra digit in a trip's last time passes.** Write 606:25:00 for `early` at HARBOR. It arrives
+    "+25 days", and is missing from that morning's board. Should a gap of days get a warning?
+14. **A URL with a letter outside ASCII is an error,** such as the agency_url
+    `https://münchen.example`, which "isn't an http or https URL". GTFS does ask for escaping, but the
+    message doesn't say so, and every timetable then has exit code 1 and "may be wrong".
+15. **A link that leaves the folder and comes back is refused,** such as calendar_dates.txt to
+    `../night-owl/real.csv`, with exit code 2. The message tells the user to edit package.stet.

@@ -801,3 +801,52 @@ test "there's no timetable unless the whole list is written, including its last 
   expect departures("feed", "S1", "2027-01-15", Departures { estimate: false }) == 1
   expect Stdout.out.starts_with("First (S1)")
 }
+
+fn replace_in(name: Str, from: Str, to: Str) {
+  write_file("feed/{name}", file_of(lines_of(name).map(line => line.replace(from, to))))
+}
+
+test "a removal with a misspelled service is an error, and the timetable says so" with scenarios {
+  with_night_owl(() => {
+    replace_in("calendar_dates.txt", "WEEKDAY", "Weekday")
+    report = "calendar_dates.txt:2: error: "
+      + "service_id \"Weekday\" has no weekly pattern to remove 2027-01-18 from\n"
+    stdout = """
+      Market Street (MARKET), service date Monday 2027-01-18
+
+      Time      Clock            Route  To               Trip     Notes
+      06:12:00  06:12:00         10     Harbor           early
+      10:10:00  10:10:00         10     Harbor           holiday
+      untimed                    10     Central Station  inbound  after 17:00:00; before 17:25:00
+      23:50:00  23:50:00         10     Harbor           late
+      25:10:00  01:10:00 +1 day  N1     Harbor           owl
+
+      5 departures
+
+      """
+    expect run_command("departures feed MARKET 2027-01-18")
+      == CommandResult { exit_code: 1, stdout, stderr: report + caution }
+  })
+}
+
+test "without calendar.txt, removals are errors unless their service has an added date"
+    with scenarios {
+  with_night_owl(() => {
+    remove_file("feed/calendar.txt")
+    keep_first_lines("calendar_dates.txt", 2)
+    add_lines("calendar_dates.txt", [
+      "HOLIDAY,20270119,2",
+      "HOLIDAY,20270118,1",
+      "WEEKDAY,20270215,2",
+    ])
+    stdout = """
+      calendar_dates.txt:2: error: service_id "WEEKDAY" has no weekly pattern to remove 2027-01-18 from
+      calendar_dates.txt:3: warning: service_id "HOLIDAY" has no weekly pattern to remove 2027-01-19 from
+      calendar_dates.txt:5: error: service_id "WEEKDAY" has no weekly pattern to remove 2027-02-15 from
+      2 errors, 1 warning
+
+      """
+    expect run_command("check feed") == CommandResult { exit_code: 1, stdout }
+    expect run_command("departures feed MARKET 2027-01-15").exit_code == 1
+  })
+}

@@ -121,3 +121,42 @@ test "a calendar file that can't be read is one error, and no service is said to
   expect problems_in(files)
     == ["{file.file_name}:1: error: the header isn't valid CSV: a CR isn't followed by an LF"]
 }
+
+// The ranges are small, so that rows often share a service or a day.
+type Pick = Int where 0 <= it <= 2
+type Day = Int where 1 <= it <= 6
+data Change { service: Pick, day: Day, is_added: Bool }
+type Changes = List<Change> where it.size <= 8
+
+test "a removal from a service with no pattern is an error, unless a date is added to it" (
+  has_pattern: [Bool; 3],
+  changes: Changes,
+) {
+  var weeks: List<Text> = [calendar_header], dates: List<Text> = [dates_header]
+  for service in 0..3 {
+    if has_pattern[service] { weeks.push("V{service},1,1,1,1,1,0,0,20270101,20271231") }
+  }
+
+  // The first row for a service and a day counts.
+  var counted = Map<(Pick, Day), (Int, Bool)>()
+  for change in changes {
+    dates.push("V{change.service},2027010{change.day},{if change.is_added { 1 } else { 2 }}")
+    _ = counted.get_or_insert((change.service, change.day), (dates.size, change.is_added))
+  }
+
+  var expected = List<Text>()
+  for (service, day), (line, is_added) in counted {
+    if is_added or has_pattern[service] { continue }
+    ever_runs = counted.any((key, row) => key.0 == service and row.1)
+    expected.push(
+      "calendar_dates.txt:{line}: {if ever_runs { "warning" } else { "error" }}: "
+        + "service_id \"V{service}\" has no weekly pattern to remove 2027-01-0{day} from"
+    )
+  }
+
+  var files = sample()
+  files[:calendar] = file_of(weeks)
+  if weeks.size == 1 and each(true, false) { files.swap_remove(:calendar) }
+  files[:calendar_dates] = file_of(dates)
+  expect problems_in(files).filter(text => text.contains("no weekly pattern")) == expected
+}

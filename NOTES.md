@@ -31,6 +31,7 @@
     the clocks change.
 12. The errors that are printed with a timetable, and the number said to be left out, add up to the
     number of errors that `check` reports.
+13. I never get exit code 0 from a feed with a service that only has dates removed.
 
 Rules 6, 7 and 12 hold for a board as they do for a timetable.
 
@@ -63,7 +64,9 @@ it has been mended. README.md lists those cases.
 - Hours have one to three digits. A trip's first and last stops need a time.
 - These are the only warnings, and only `check` prints them: spaces around values (which are
   dropped), a stop time with just one of its two times, and a date removed from a service that isn't
-  in calendar.txt.
+  in calendar.txt but has an added date.
+- A row that's left out, as a bad or a repeated exception is, neither adds a date to its service nor
+  removes one. A row of calendar.txt with a bad date still counts as a pattern for removals.
 - Route types 100 to 1799, the extended ones, are accepted. Columns that the program doesn't know are
   ignored, and `check` names the .txt files that it didn't read.
 - A stop with a bad location_type gets its timetable. When an ID is refused, the message puts quotes

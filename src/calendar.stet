@@ -9,6 +9,9 @@ import ./sheet { Sheet }
 
 pub data Calendar { ids: Ids, services: Services }
 
+// A row that removes a date from a service that has no weekly pattern.
+data StrayRemoval { line: Int, service_id: Text, date: Date }
+
 // These start with Monday, as `Date.weekday` does.
 pub const day_names: [Str; 7] = [
   "monday",
@@ -44,11 +47,26 @@ pub fn read(patterns: [u8]?, exceptions: [u8]?, edit problems: Problems) -> Cale
   ids = Ids("calendar.txt or calendar_dates.txt", is_readable)
 
   var calendar = Calendar { ids, services: Services() }
+  var strays = List<StrayRemoval>()
   while weeks.next() { calendar.read_pattern(edit weeks) }
-  while dates.next() { calendar.read_exception(edit dates) }
+  while dates.next() { calendar.read_exception(edit dates, edit strays) }
   problems.add_all(weeks.problems)
   problems.add_all(dates.problems)
+
+  // A date may be added later in the file than a removal.
+  for stray in strays { stray.report(calendar.services, edit problems) }
   calendar
+}
+
+// If the ID is misspelled, the service that was meant still runs. If the pattern was lost, its
+// trips vanish. Only a service that's made of added dates has a reason to have no pattern.
+fn StrayRemoval.report(self, services: Services, edit problems: Problems) {
+  message = "service_id \"{@service_id}\" has no weekly pattern to remove {@date} from"
+  if services.has_added_date(@service_id) {
+    problems.warn(:calendar_dates, @line, message)
+  } else {
+    problems.error(:calendar_dates, @line, message)
+  }
 }
 
 // Any service might be defined in such a file, so no reference can be called broken.
@@ -112,7 +130,7 @@ fn read_weekly(edit sheet: Sheet) -> Weekly? {
   weekly
 }
 
-fn Calendar.read_exception(edit self, edit sheet: Sheet) {
+fn Calendar.read_exception(edit self, edit sheet: Sheet, edit strays: List<StrayRemoval>) {
   spec service_id = (old sheet).text("service_id")
   spec day = parse_date((old sheet).text("date"))
   spec code = (old sheet).text("exception_type")
@@ -140,8 +158,7 @@ fn Calendar.read_exception(edit self, edit sheet: Sheet) {
   if not @services.add_exception(id, date, exception) {
     sheet.error("service_id \"{id}\" already has an exception on {date}")
   } else if exception is :removed and @ids.is_readable and not @services.has_pattern(id) {
-    // If the ID is misspelled, the service that was meant still runs.
-    sheet.warn("service_id \"{id}\" has no weekly pattern to remove {date} from")
+    strays.push(StrayRemoval { line: sheet.line, service_id: id, date })
   }
 }
 

@@ -90,7 +90,7 @@ test "bad exceptions" {
       "calendar_dates.txt:4: error: service_id is missing",
       "calendar_dates.txt:4: error: date is missing",
       `calendar_dates.txt:4: error: exception_type "0" isn't 1 (added) or 2 (removed)`,
-      `calendar_dates.txt:5: warning: service_id "wk" has no weekly pattern to remove 2027-01-18 from`,
+      `calendar_dates.txt:5: error: service_id "wk" has no weekly pattern to remove 2027-01-18 from`,
     ]
 }
 

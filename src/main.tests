@@ -144,7 +144,7 @@ test "a timetable comes with its few errors, even one that has no line, and no w
   with_tool(() => {
     write_file("feed/agency.txt", "")
     add_row(:stops, "S4,,,0")
-    add_row(:calendar_dates, "X,20270115,2")
+    add_row(:calendar_dates, "X,20270115,2\nX,20270116,1")
     errors = """
       agency.txt: error: the file is empty
       stops.txt:5: error: stop_name is missing
@@ -159,7 +159,7 @@ test "a timetable comes with its few errors, even one that has no line, and no w
 test "warnings alone exit with 0, and only check prints them" with scenarios {
   with_tool(() => {
     add_row(:stops, "S4, Fourth,0,0")
-    add_row(:calendar_dates, "X,20270115,2")
+    add_row(:calendar_dates, "X,20270115,2\nX,20270116,1")
     add_row(:trips, "R,WK,U")
     add_row(:stop_times, "U,1,S3,09:00:00,\nU,2,S2,09:10:00,09:10:00")
     stdout = """

@@ -10,6 +10,7 @@ pub data ExceptionRow { service_id: Text, date: Date, exception: Exception }
 pub type Services {
   by_id: Map<Text, Service> = Map(),
   ids_with_pattern: Set<Text> = Set(),
+  ids_with_added_date: Set<Text> = Set(),
   pub readonly patterns: ProofOnly<List<PatternRow>> = proof_only([]),
   pub readonly exceptions: ProofOnly<List<ExceptionRow>> = proof_only([]),
 }
@@ -66,11 +67,17 @@ pub fn Services.add_exception(
   claim result == (first_exception(old @exceptions, service_id, date) is none)
 
   @exceptions = proof_only(@exceptions + [ExceptionRow { service_id, date, exception }])
-  @by_id.get_or_insert(service_id, Service(none)).add_exception(date, exception)
+  is_new = @by_id.get_or_insert(service_id, Service(none)).add_exception(date, exception)
+  if is_new and exception is :added { @ids_with_added_date.add(service_id) }
+  is_new
 }
 
 // A pattern with a bad date counts.
 pub fn Services.has_pattern(self, service_id: Str) -> Bool { @ids_with_pattern.has(service_id) }
+
+pub fn Services.has_added_date(self, service_id: Str) -> Bool {
+  @ids_with_added_date.has(service_id)
+}
 
 pub fn Services.runs(self, service_id: Str, date: Date) -> Bool {
   claim result == @rows_say_runs(service_id, date)

@@ -850,3 +850,34 @@ test "without calendar.txt, removals are errors unless their service has an adde
     expect run_command("departures feed MARKET 2027-01-15").exit_code == 1
   })
 }
+
+// Adds `names` to the end of a file's header, and `values` to each of its rows.
+fn add_columns(name: Str, names: Str, values: Str) {
+  var lines = lines_of(name)
+  for at, edit line in lines { line.add(",{if at == 0 { names } else { values }}") }
+  write_file("feed/{name}", file_of(lines))
+}
+
+test "a column with wrong capitals is an error, and isn't read" with scenarios {
+  with_night_owl(() => {
+    stdout = run_command("departures feed MARKET 2027-01-15").stdout
+    add_columns("stop_times.txt", "Pickup_Type,PICKUP_TYPE,Shape_Dist_Traveled", "1,1,")
+    add_columns("trips.txt", "Trip_Headsign", "Elsewhere")
+    report = "stop_times.txt:1: error: "
+      + "the column pickup_type is missing, but the header has \"Pickup_Type\"\n"
+    expect run_command("check feed")
+      == CommandResult { exit_code: 1, stdout: "{report}1 error, 0 warnings\n" }
+    expect run_command("departures feed MARKET 2027-01-15")
+      == CommandResult { exit_code: 1, stdout, stderr: report + caution }
+  })
+}
+
+test "a required column with wrong capitals is just one error" with scenarios {
+  with_night_owl(() => {
+    replace_in("stop_times.txt", "stop_id", "Stop_ID")
+    report =
+      "stop_times.txt:1: error: the column stop_id is missing, but the header has \"Stop_ID\"\n"
+    expect run_command("check feed")
+      == CommandResult { exit_code: 1, stdout: "{report}1 error, 0 warnings\n" }
+  })
+}

@@ -1,6 +1,9 @@
 // Tries each column that's checked, with values on both sides of its limits.
+import time { Date }
+import ./feed
+import ./layout
 import ./problems { File }
-import ./samples { problems_with, sample_lines }
+import ./samples { file_of, problems_with, sample, sample_lines }
 
 // Returns the sample feed's problems once the first row of `file` has this value. The column is
 // added if the sample doesn't have it.
@@ -98,5 +101,85 @@ test "a required column has to be there, and has to have a value" {
       lines[0].split(',').map(name => if name == column { "other" } else { name }).join(",")
     expect problems_with(file, lines)
       == ["{file.file_name}:1: error: the column {column} is missing"]
+  }
+}
+
+// All that GTFS gives the file, whether or not the program reads them.
+fn gtfs_columns(file: File) -> List<Text> {
+  others: Str = match file {
+    :agency => """
+      agency_id agency_lang agency_phone agency_fare_url agency_email cemv_support
+      """
+    :stops => """
+      stop_code stop_name tts_stop_name stop_desc stop_lat stop_lon zone_id stop_url location_type
+      parent_station stop_timezone wheelchair_boarding level_id platform_code stop_access
+      """
+    :routes => """
+      agency_id route_short_name route_long_name route_desc route_url route_color route_text_color
+      route_sort_order continuous_pickup continuous_drop_off network_id cemv_support
+      """
+    :calendar | :calendar_dates => ""
+    :trips => """
+      trip_headsign trip_short_name direction_id block_id shape_id wheelchair_accessible
+      bikes_allowed cars_allowed
+      """
+    :stop_times => """
+      arrival_time departure_time location_group_id location_id stop_headsign
+      start_pickup_drop_off_window end_pickup_drop_off_window pickup_type drop_off_type
+      continuous_pickup continuous_drop_off shape_dist_traveled timepoint pickup_booking_rule_id
+      drop_off_booking_rule_id
+      """
+  }
+
+  "{required_columns(file)} {others}".words().map(word => copy word)
+}
+
+data Outcome { problems: List<Text>, timetable: Text? }
+
+// What the sample feed gives once `file` has these `names` in place of `column`, with `value` under
+// each. Its route names its agency and has no name, so that each column that's read matters.
+fn outcome_with(file: File, column: Str, names: [Text], value: Str) -> Outcome {
+  route: List<Text> = ["route_id,route_type,agency_id", "R,3,A"]
+  lines = if file is :routes { route } else { sample_lines(file) }
+  var rows = lines.map(line => line.split(',').map(cell => copy cell))
+  position = rows[0].find_where(name => name == column)
+  for at, edit row in rows {
+    if position is some(found) { _ = row.remove(found) }
+    for name in names {
+      row.push(if at == 0 { copy name } else { copy value })
+    }
+  }
+
+  var files = sample()
+  files[:routes] = file_of(route)
+  files[file] = file_of(rows.map(row => row.join(",")))
+  loaded = feed.read(files)
+  Outcome {
+    problems: loaded.problems.found.map(problem => problem.text()),
+    timetable: layout.stop_timetable(loaded, "S1", Date { year: 2027, month: 1, day: 15 }),
+  }
+}
+
+// No list says which columns are read. One is if its values can change what the program prints.
+test "wrong capitals are one error in each column that's read, and change nothing else" {
+  file = each(File.all)
+  for column in gtfs_columns(file) {
+    absent = outcome_with(file, column, [], "")
+    rightly_named = outcome_with(file, column, [column], "?")
+    is_read =
+      ["A", "S1", ""].any(value => outcome_with(file, column, [column], value) != rightly_named)
+    upper = column.upper_ascii()
+    mixed = upper.first_bytes(1) + column.last_bytes(column.size - 1)
+    expect outcome_with(file, column, [upper, column], "?") == rightly_named
+
+    missing = "{file.file_name}:1: error: the column {column} is missing"
+    for (first, second) in [(upper, mixed), (mixed, upper)] {
+      misnamed = outcome_with(file, column, [first, second], "?")
+      report = "{missing}, but the header has \"{first}\""
+      expect misnamed.problems.count(text => text == report) == if is_read { 1 } else { 0 }
+      expect misnamed.problems.filter(text => text != report)
+        == absent.problems.filter(text => text != missing)
+      expect misnamed.timetable == absent.timetable
+    }
   }
 }

@@ -32,6 +32,7 @@
 12. The errors that are printed with a timetable, and the number said to be left out, add up to the
     number of errors that `check` reports.
 13. I never get exit code 0 from a feed with a service that only has dates removed.
+14. I never get exit code 0 from a feed with a column that goes unread only because of its capitals.
 
 Rules 6, 7 and 12 hold for a board as they do for a timetable.
 
@@ -52,6 +53,8 @@ it has been mended. README.md lists those cases.
 - A missing file or ID column, or a header that can't be made out, is one error, and the references
   to it aren't reported as well. But if just one of the calendar files is missing or empty,
   references are checked against the other. A lone agency needs no ID, but then no route may name one.
+- Rows are checked as if a column with wrong capitals were absent. So with `Stop_Name`, each stop
+  also lacks its name. With several agencies, agency_id is required, so `Agency_ID` is one error.
 - A trip with fewer than two usable stop times is an error on its line of trips.txt, whatever dates
   it runs on. If stop_times.txt, or its trip_id or stop_sequence column, is missing, that one error
   stands for every trip.

@@ -50,3 +50,12 @@ test "several agencies with no ID column are one error, however many routes name
 test "a lone agency needs no ID column, so a route that names one is wrong" {
   expect problems_without_ids(1) == [`routes.txt:2: error: agency_id "A" isn't in agency.txt`]
 }
+
+test "several agencies whose ID column has wrong capitals are one error too" {
+  var files = sample()
+  rows = "A,Metro,http://metro.example,UTC\nB,Bus,http://bus.example,UTC"
+  files[:agency] = file_of([header.replace("agency_id", "Agency_ID"), rows])
+  files[:routes] = file_of(["route_id,route_short_name,route_type,agency_id", "R,10,3,A"])
+  expect problems_in(files)
+    == [`agency.txt:1: error: the column agency_id is missing, but the header has "Agency_ID"`]
+}

@@ -8,8 +8,18 @@ import ./sheet { Sheet }
 // `names` has the name to show for each route_id, if the route has one.
 pub data Routes { ids: Ids, names: Map<Text, Text> }
 
+const optional_columns: [Str] = [
+  "route_short_name",
+  "route_long_name",
+  "agency_id",
+  "route_sort_order",
+  "route_color",
+  "route_text_color",
+  "route_url",
+]
+
 pub fn read(contents: [u8]?, agencies: Agencies, edit problems: Problems) -> Routes {
-  var sheet = Sheet.open(:routes, contents, ["route_id", "route_type"])
+  var sheet = Sheet.open(:routes, contents, ["route_id", "route_type"], optional_columns)
   var routes = Routes { ids: Ids("routes.txt", sheet.has_column("route_id")), names: Map() }
   while sheet.next() {
     new_id = routes.ids.define(edit sheet, "route_id")

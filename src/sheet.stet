@@ -37,7 +37,13 @@ spec fn Sheet.has_all(self, required_columns: [Str]) -> Bool {
 }
 
 // Reads the header. A file that's absent, or has no usable header, has no rows.
-pub fn Sheet.open(file: File, contents: [u8]?, required_columns: [Str]) -> Sheet {
+// `optional_columns` are all the others that the caller reads.
+pub fn Sheet.open(
+  file: File,
+  contents: [u8]?,
+  required_columns: [Str],
+  optional_columns: [Str] = [],
+) -> Sheet {
   claim contents is none or result.problems.has_error() or result.has_all(required_columns)
 
   var reader = csv.line_reader(',')
@@ -58,6 +64,10 @@ pub fn Sheet.open(file: File, contents: [u8]?, required_columns: [Str]) -> Sheet
       if sheet.is_legible_header(required_columns) { sheet.use_header(required_columns) }
     }
     :need_input => sheet.problems.error(file, none, "the file is empty")
+  }
+
+  for column in optional_columns {
+    if sheet.wrong_capitals_problem(column) is some(message) { sheet.error(message) }
   }
 
   sheet
@@ -90,9 +100,16 @@ fn Sheet.use_header(edit self, required_columns: [Str]) {
     invariant @problems.has_error() or @has_all(required_columns[..at])
 
     if seen.has(column) { continue }
-    @error("the column {column} is missing")
+    @error(@wrong_capitals_problem(column) else "the column {column} is missing")
     @missing_columns.push(column)
   }
+}
+
+// Returns what to report if the header has this column only with other capitals.
+pub fn Sheet.wrong_capitals_problem(self, column: Str) -> Text? {
+  if @has_column(column) { return none }
+  alike = try @columns.first_where(name => name.equals_no_case_ascii(column))
+  "the column {column} is missing, but the header has \"{alike}\""
 }
 
 // Moves to the next row, or returns false at the end. A damaged row is reported and then read as

@@ -158,3 +158,11 @@ test "damage to one value leaves the row's others as they were" (first: Pieces, 
 
   expect read_all("a,b\r\r\n{quoted(a)},{quoted(b)}\r\r\n")[0] == "2 {a}|{b}"
 }
+
+test "wrong capitals are reported on the header's own line, and only ASCII ones count" {
+  sheet = Sheet.open(:stops, "\n\nA,\"B\",É\n1,2,3\n", ["a"], ["b", "é"])
+  expect sheet.problems.found.map(problem => problem.text()) == [
+    `stops.txt:3: error: the column a is missing, but the header has "A"`,
+    `stops.txt:3: error: the column b is missing, but the header has "B"`,
+  ]
+}

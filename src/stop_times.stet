@@ -16,6 +16,13 @@ const required_columns: [Str] = [
   "departure_time",
 ]
 
+const optional_columns: [Str] = [
+  "timepoint",
+  "pickup_type",
+  "drop_off_type",
+  "stop_headsign",
+]
+
 // Gives each trip its calls.
 pub fn read(contents: [u8]?, stops: Stops, edit trips: Trips, edit problems: Problems) {
   proved require has_unique_ids(trips.list)
@@ -30,7 +37,7 @@ pub fn read(contents: [u8]?, stops: Stops, edit trips: Trips, edit problems: Pro
   claim before assemble_trips(_, _, _) { last Sheet.next returned false }
   claim assemble_trips called
 
-  var sheet = Sheet.open(:stop_times, contents, required_columns)
+  var sheet = Sheet.open(:stop_times, contents, required_columns, optional_columns)
   var grouping = Grouping()
   while sheet.next() {
     trips.ids.check_reference(edit sheet, "trip_id")

@@ -24,8 +24,19 @@ table parent_kind(kind: Kind) -> Kind? {
 pub data Stop { line: Int, name: Text, kind: Kind?, parent_id: Text }
 pub data Stops { ids: Ids, by_id: Map<Text, Stop> }
 
+const optional_columns: [Str] = [
+  "stop_name",
+  "stop_lat",
+  "stop_lon",
+  "location_type",
+  "parent_station",
+  "stop_timezone",
+  "wheelchair_boarding",
+  "stop_url",
+]
+
 pub fn read(contents: [u8]?, edit problems: Problems) -> Stops {
-  var sheet = Sheet.open(:stops, contents, ["stop_id"])
+  var sheet = Sheet.open(:stops, contents, ["stop_id"], optional_columns)
   var stops = Stops { ids: Ids("stops.txt", sheet.has_column("stop_id")), by_id: Map() }
   var children = List<Stop>()
   while sheet.next() {

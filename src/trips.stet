@@ -51,13 +51,20 @@ pub spec fn has_unique_ids(trips: [Trip]) -> Bool {
   }
 }
 
+const optional_columns: [Str] = [
+  "trip_headsign",
+  "direction_id",
+  "wheelchair_accessible",
+  "bikes_allowed",
+]
+
 // The trips have no calls until stop_times.txt is read.
 pub fn read(contents: [u8]?, route_ids: Ids, service_ids: Ids, edit problems: Problems) -> Trips {
   claim has_unique_ids(result.list)
   claim contents is none or result.list.size > 0 or problems.has_error()
   claim problems.includes(old problems)
 
-  var sheet = Sheet.open(:trips, contents, ["route_id", "service_id", "trip_id"])
+  var sheet = Sheet.open(:trips, contents, ["route_id", "service_id", "trip_id"], optional_columns)
   var trips = Trips { ids: Ids("trips.txt", sheet.has_column("trip_id")), list: [] }
   var has_rows = false
   while sheet.next() {

@@ -881,3 +881,54 @@ test "a required column with wrong capitals is just one error" with scenarios {
       == CommandResult { exit_code: 1, stdout: "{report}1 error, 0 warnings\n" }
   })
 }
+
+// Gives stops.txt a stop_timezone, which is empty for the stops that aren't listed.
+fn set_zones(zones: [(Str, Str)]) {
+  var lines = lines_of("stops.txt")
+  for at, edit line in lines {
+    name = zones.first_where(((id, _)) => line.starts_with("{id},"))?.1 else ""
+    line.add(",{if at == 0 { "stop_timezone" } else { name }}")
+  }
+
+  write_file("feed/stops.txt", file_of(lines))
+}
+
+const chicago_note = "Times are in America/New_York, but this stop is in America/Chicago.\n"
+
+test "a stop in another time zone keeps its times, under a line that says so" with scenarios {
+  with_night_owl(() => {
+    set_zones([("MARKET", "America/Chicago")])
+    title = "Market Street (MARKET), service date Friday 2027-01-15\n"
+    rest = """
+
+      Time      Clock            Route  To               Trip     Notes
+      06:12:00  06:12:00         10     Harbor           early
+      untimed                    10     Central Station  inbound  after 17:00:00; before 17:25:00
+      23:50:00  23:50:00         10     Harbor           late
+      25:10:00  01:10:00 +1 day  N1     Harbor           owl
+
+      4 departures
+
+      """
+    expect run_command("departures feed MARKET 2027-01-15")
+      == CommandResult { stdout: title + chicago_note + rest }
+  })
+}
+
+test "a platform is in its station's time zone, and not its own" with scenarios {
+  with_night_owl(() => {
+    set_zones([("CENTRAL", "America/Chicago"), ("C1", "America/Denver")])
+    stdout = """
+      Central Station Bay 1 (C1), from Friday 2027-01-15 06:00 until Friday 2027-01-15 07:00
+      Times are in America/New_York, but this stop is in America/Chicago.
+
+      Date        Clock         Route  To      Trip   Service date  Time      Notes
+      2027-01-15  06:00:00 EST  10     Harbor  early  2027-01-15    06:00:00
+
+      1 departure
+
+      """
+    expect run_command("board feed C1 2027-01-15T06:00 2027-01-15T07:00")
+      == CommandResult { stdout }
+  })
+}

@@ -228,3 +228,87 @@ test "a board shows the last evening of the year 9999, when UTC is past it" {
   expect board_of(files, "9999-12-31T22:00", "9999-12-31T23:59").lines()[3]
     == "9999-12-31  23:00:00 EST  10     Second  T     9999-12-31    23:00:00"
 }
+
+// US/Eastern has New York's clocks under another name.
+table ZoneCell | text: Str          | is_valid: Bool {
+  empty        | ""                 | false
+  unknown      | "Mars/Olympus"     | false
+  new_york     | "America/New_York" | true
+  eastern      | "US/Eastern"       | true
+  chicago      | "America/Chicago"  | true
+}
+
+table KindCell  | text: Str | is_refused: Bool {
+  platform      | "0"       | false
+  station       | "1"       | false
+  entrance      | "2"       | true
+  node          | "3"       | true
+  boarding_area | "4"       | true
+  bad           | "5"       | false
+}
+
+// A row of stops.txt. The sample's trip calls at S1 and S2, and IDs are often repeated.
+type StopNumber = Int where 1 <= it <= 4
+data StopRow { number: StopNumber, kind: KindCell, parent: StopNumber?, zone: ZoneCell }
+type StopRows = List<StopRow> where it.size <= 6
+
+fn with_stops(agency_zone: ZoneCell, rows: [StopRow]) -> Files {
+  var files = sample()
+  files[:agency] = files[:agency].replace("America/New_York", agency_zone.text)
+  var lines: List<Text> = ["stop_id,stop_name,location_type,parent_station,stop_timezone"]
+  for row in rows {
+    parent = if row.parent is some(number) { "S{number}" } else { "" }
+    lines.push("S{row.number},Stop,{row.kind.text},{parent},{row.zone.text}")
+  }
+
+  files[:stops] = file_of(lines)
+  files
+}
+
+// The first row with an ID counts.
+fn row_for(rows: [StopRow], number: StopNumber?) -> StopRow? {
+  rows.first_where(row => row.number == number)
+}
+
+// A timetable with and without estimates and a board, on a day with a trip and on one without.
+fn pages_of(files: Files, number: StopNumber) -> List<Text> {
+  loaded = feed.read(files)
+  var pages = List<Text?>()
+  for day in [15, 16] {
+    date = Date { year: 2027, month: 1, day }
+    for estimates in [false, true] {
+      pages.push(stop_timetable(loaded, "S{number}", date, estimates))
+    }
+
+    pages.push(stop_board(loaded, "S{number}", window.parse("{date}T00:00", "{date}T23:00")))
+  }
+
+  pages.map(page => page else panic("that's a stop or a station"))
+}
+
+fn zone_line(agency_zone: ZoneCell, rows: [StopRow], row: StopRow) -> Text {
+  var own = row.zone
+  if row.kind is not :station and row_for(rows, row.parent) is some(parent) {
+    if parent.kind is :station { own = parent.zone }
+  }
+
+  if not agency_zone.is_valid or not own.is_valid or own == agency_zone { return "" }
+  "Times are in {agency_zone.text}, but this stop is in {own.text}.\n"
+}
+
+test "each page says so under its title if its stop is in another zone, and is otherwise the same" (
+  agency_zone: ZoneCell,
+  rows: StopRows,
+) {
+  without_zones = rows.map(row => StopRow { ..row, zone: :empty })
+  for number in 1..=4 {
+    row = row_for(rows, number) else continue
+    if row.kind.is_refused { continue }
+    line = zone_line(agency_zone, rows, row)
+    expect pages_of(with_stops(agency_zone, rows), number)
+      == pages_of(with_stops(agency_zone, without_zones), number).map(page => {
+        (heading, rest) = page.cut_text("\n\n")
+        "{heading}\n{line}\n{rest else panic("a blank line follows the heading")}"
+      })
+  }
+}

@@ -33,6 +33,7 @@
     number of errors that `check` reports.
 13. I never get exit code 0 from a feed with a service that only has dates removed.
 14. I never get exit code 0 from a feed with a column that goes unread only because of its capitals.
+15. A timetable or a board always tells me if its stop is in another time zone.
 
 Rules 6, 7 and 12 hold for a board as they do for a timetable.
 
@@ -82,8 +83,9 @@ it has been mended. README.md lists those cases.
   is the feed's own, so it has the note "approximate" and no `~`.
 - "To" is the stop's headsign, or else the trip's, or else the name of the trip's last stop.
 - In a timetable, a clock time on the other side of a clock change from the service date's noon has
-  its zone's letters, as in `01:10:00 EST +1 day`. stop_timezone is checked, but doesn't change
-  what's shown.
+  its zone's letters, as in `01:10:00 EST +1 day`.
+- A stop with a bad location_type takes its station's stop_timezone, as a platform does. A station
+  keeps its own, and so does a stop whose parent_station isn't known to be a station.
 - A board's title has FROM and TO as they were written, even if the clocks skip them. A window that
   lies within a skipped hour is empty, and isn't a wrong command line.
 - If the clocks skip a service date's noon, as Samoa's did on 2011-12-30, its times count from 12

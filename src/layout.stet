@@ -7,6 +7,7 @@ import ./calendar { day_names }
 import ./clock
 import ./feed { Feed }
 import ./service_time { format }
+import ./stops { Stop }
 import ./timetable { Visit, When }
 import ./trips { Pickup, Trip }
 import ./window { Window }
@@ -27,16 +28,26 @@ spec fn are_ids_for(ids: Set<Text>, feed: Feed, stop_id: Str) -> Bool {
   }
 }
 
-// A stop, or a station with all of its platforms.
-data Place { title: Text, is_station: Bool, stop_ids: Set<Text> }
+// A stop, or a station with all of its platforms. `cautions` are the lines under its title.
+data Place { title: Text, cautions: Text, is_station: Bool, stop_ids: Set<Text> }
 
 fn find_place(feed: Feed, stop_id: Str) -> Place? {
   stop = try feed.stops.by_id.get(stop_id)
   if stop.kind is some(:entrance | :node | :boarding_area) { return none }
   is_station = stop.kind == :station
   stop_ids = if is_station { feed.stops.with_children(stop_id) } else { Set.of([copy stop_id]) }
-  Place { title: "{stop.name} ({stop_id})", is_station, stop_ids }
+  cautions = zone_caution(feed, stop)
+  Place { title: "{stop.name} ({stop_id})", cautions, is_station, stop_ids }
 }
+
+fn zone_caution(feed: Feed, stop: Stop) -> Text {
+  shown_in = feed.zone?.name() else return ""
+  own = feed.stops.zone_name_of(stop) else return ""
+  if own == shown_in { "" } else { "Times are in {shown_in}, but this stop is in {own}.\n" }
+}
+
+// `period` ends the title.
+fn Place.heading(self, period: Str) -> Text { "{printable("{@title}, {period}")}\n{@cautions}" }
 
 // Only a station's table keeps the column for the stop.
 fn Place.format_table(self, take rows: List<List<Text>>) -> Text {
@@ -75,13 +86,13 @@ pub fn stop_timetable(
 
   place = try find_place(feed, stop_id)
   visits = timetable.visits(feed.trips, feed.calendar, place.stop_ids, date, shows_estimates)
-  title = printable("{place.title}, service date {with_weekday(date)}")
-  if visits.is_empty() { return "{title}\n\n{why_empty(feed, date)}\n" }
+  heading = place.heading("service date {with_weekday(date)}")
+  if visits.is_empty() { return "{heading}\n{why_empty(feed, date)}\n" }
 
   local = zone_of(feed)
   var rows: List<List<Text>> = [["Time", "Clock", "Stop", "Route", "To", "Trip", "Notes"]]
   for visit in visits { rows.push(row(feed, local, date, visit, shows_estimates)) }
-  "{title}\n\n{place.format_table(rows)}\n{totals(feed, visits)}\n"
+  "{heading}\n{place.format_table(rows)}\n{totals(feed, visits)}\n"
 }
 
 // Returns none if the feed has no such stop or station.
@@ -105,9 +116,8 @@ pub fn stop_board(feed: Feed, stop_id: Str, window: Window) -> Text? {
   from = clock.first_showing(local, window.from)
   to = clock.first_showing(local, window.to)
   entries = board.entries(feed.trips, feed.calendar, place.stop_ids, local, from, to)
-  title =
-    printable("{place.title}, from {day_and_time(window.from)} until {day_and_time(window.to)}")
-  "{title}\n\n{board_table(feed, place, local, entries)}\n{idle_notes(feed, window)}"
+  heading = place.heading("from {day_and_time(window.from)} until {day_and_time(window.to)}")
+  "{heading}\n{board_table(feed, place, local, entries)}\n{idle_notes(feed, window)}"
 }
 
 fn board_table(feed: Feed, place: Place, local: Zone, entries: [Entry]) -> Text {

@@ -106,7 +106,8 @@ test "clock times follow the clock changes of the agency's zone, and not the sto
     ("Europe/Paris", "2027-03-27", "03:30:00 CEST +1 day"),
     ("Mars/Olympus", "2027-03-13", "02:30:00 +1 day"),
   )
-  expect printed(in_zone(name), "S1", date).lines()[3] == "26:30:00  {shown}  10     Second  T"
+  expect printed(in_zone(name), "S1", date).lines().filter(line => line.contains("Second"))
+    == ["26:30:00  {shown}  10     Second  T"]
 }
 
 test "a station's timetable has no other station's trips, and a platform's has only its own" {
@@ -207,13 +208,15 @@ test "a board is in the agency's zone, or in UTC if it has no valid one" {
     ("Asia/Kathmandu", "02:30:00 +0545"),
     ("Mars/Olympus", "02:30:00 UTC"),
   )
-  expect board_of(in_zone(name), "2027-03-14T00:00", "2027-03-14T04:00").lines()[3]
-    == "2027-03-14  {shown}  10     Second  T     2027-03-13    26:30:00"
+  page = board_of(in_zone(name), "2027-03-14T00:00", "2027-03-14T04:00")
+  expect page.lines().filter(line => line.contains("Second"))
+    == ["2027-03-14  {shown}  10     Second  T     2027-03-13    26:30:00"]
 }
 
 test "a window within a skipped hour is empty, and its title is as it was written" {
   expect board_of(in_zone("America/New_York"), "2027-03-14T02:00", "2027-03-14T02:45") == """
     First (S1), from Sunday 2027-03-14 02:00 until Sunday 2027-03-14 02:45
+    Times are in America/New_York, but this stop is in Asia/Tokyo.
 
     No departures.
     None of the feed's trips runs on service date 2027-03-14.

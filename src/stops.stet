@@ -20,8 +20,8 @@ table parent_kind(kind: Kind) -> Kind? {
   :station                        => none
 }
 
-// `kind` is none if location_type is bad.
-pub data Stop { line: Int, name: Text, kind: Kind?, parent_id: Text }
+// `kind` is none if location_type is bad, and `zone_name` if stop_timezone is empty or bad.
+pub data Stop { line: Int, name: Text, kind: Kind?, parent_id: Text, zone_name: Text? }
 pub data Stops { ids: Ids, by_id: Map<Text, Stop> }
 
 const optional_columns: [Str] = [
@@ -65,7 +65,7 @@ fn read_stop(edit sheet: Sheet) -> Stop {
   if kind?.needs_parent else false { _ = sheet.require_value("parent_station") }
   _ = sheet.optional("stop_lat", "a latitude from -90 to 90", text => degrees(text, 90))
   _ = sheet.optional("stop_lon", "a longitude from -180 to 180", text => degrees(text, 180))
-  _ = fields.zone_name(edit sheet, "stop_timezone")
+  zone_name = fields.zone_name(edit sheet, "stop_timezone")
   _ = fields.choice(edit sheet, "wheelchair_boarding", 0, 2)
   fields.check_url(edit sheet, "stop_url")
   Stop {
@@ -73,6 +73,7 @@ fn read_stop(edit sheet: Sheet) -> Stop {
     name: sheet.text("stop_name"),
     kind,
     parent_id: sheet.text("parent_station"),
+    zone_name,
   }
 }
 
@@ -93,6 +94,12 @@ fn Stops.parent_problem(self, child: Stop) -> Text? {
   actual = try @by_id.get(parent_id)?.kind
   if actual == expected { return none }
   "parent_station \"{parent_id}\" is {actual.noun}, but has to be {expected.noun}"
+}
+
+// A platform in a station takes the station's stop_timezone, even an empty one.
+pub fn Stops.zone_name_of(self, stop: Stop) -> Text? {
+  parent = @by_id.get(stop.parent_id) else return stop.zone_name
+  if parent.kind == :station and stop.kind != :station { parent.zone_name } else { stop.zone_name }
 }
 
 pub spec fn Stops.is_inside(self, id: Text, parent_id: Str) -> Bool {

@@ -932,3 +932,38 @@ test "a platform is in its station's time zone, and not its own" with scenarios 
       == CommandResult { stdout }
   })
 }
+
+test "a station with no platforms says so, and check warns of it" with scenarios {
+  with_night_owl(() => {
+    replace_in("stops.txt", ",CENTRAL", ",")
+    add_stop("E1,North Entrance,40.7503,-73.9903,2,CENTRAL")
+    set_zones([("CENTRAL", "America/Chicago")])
+    stdout = """
+      Central Station (CENTRAL), service date Friday 2027-01-15
+      This station has no platforms in stops.txt.
+      Times are in America/New_York, but this stop is in America/Chicago.
+
+      No departures.
+
+      """
+    expect run_command("departures feed CENTRAL 2027-01-15") == CommandResult { stdout }
+    expect run_command("check feed") == CommandResult {
+      stdout: "stops.txt:2: warning: station \"CENTRAL\" has no platforms\n0 errors, 1 warning\n",
+    }
+  })
+}
+
+test "a station has no platforms if parent_station has wrong capitals" with scenarios {
+  with_night_owl(() => {
+    replace_in("stops.txt", "parent_station", "Parent_Station")
+    add_columns("stop_times.txt", "Pickup_Type", "1")
+    stdout = """
+      stops.txt:1: error: the column parent_station is missing, but the header has "Parent_Station"
+      stops.txt:2: warning: station "CENTRAL" has no platforms
+      stop_times.txt:1: error: the column pickup_type is missing, but the header has "Pickup_Type"
+      2 errors, 1 warning
+
+      """
+    expect run_command("check feed") == CommandResult { exit_code: 1, stdout }
+  })
+}

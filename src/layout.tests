@@ -1,5 +1,5 @@
 import ./feed { Files }
-import ./samples { file_of, sample, stop_times_header }
+import ./samples { file_of, problems_in, sample, stop_times_header }
 
 fn printed(files: Files, stop_id: Str, date: Str) -> Text {
   day = Date.parse(date) else panic("that's a date")
@@ -314,4 +314,26 @@ test "each page says so under its title if its stop is in another zone, and is o
         "{heading}\n{line}\n{rest else panic("a blank line follows the heading")}"
       })
   }
+}
+
+test "check and each page say so of just the stations that have no platforms" (rows: StopRows) {
+  files = with_stops(:new_york, rows)
+  counted = [1, 2, 3, 4].filter_map(number => row_for(rows, number))
+  var warnings = List<Text>()
+  for at, row in rows {
+    if row.kind.is_refused or row_for(rows[..at], row.number) is not none { continue }
+    inside = counted.filter(other => other.parent == row.number)
+    var line = ""
+    if row.kind is :station and inside.all(other => other.kind is :entrance | :node) {
+      line = "This station has no platforms in stops.txt.\n"
+      warnings.push("stops.txt:{at + 2}: warning: station \"S{row.number}\" has no platforms")
+    }
+
+    for page in pages_of(files, row.number) {
+      under_title = page.cut('\n').1 else panic("a page has more than its title")
+      expect under_title.starts_with("{line}{zone_line(:new_york, rows, row)}\n")
+    }
+  }
+
+  expect problems_in(files).filter(text => text.contains("no platforms")) == warnings
 }

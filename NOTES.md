@@ -33,7 +33,8 @@
     number of errors that `check` reports.
 13. I never get exit code 0 from a feed with a service that only has dates removed.
 14. I never get exit code 0 from a feed with a column that goes unread only because of its capitals.
-15. A timetable or a board always tells me if its stop is in another time zone.
+15. A timetable or a board always tells me if its stop is in another time zone, or its station has no
+    platforms.
 
 Rules 6, 7 and 12 hold for a board as they do for a timetable.
 
@@ -67,8 +68,10 @@ it has been mended. README.md lists those cases.
   times are fine.
 - Hours have one to three digits. A trip's first and last stops need a time.
 - These are the only warnings, and only `check` prints them: spaces around values (which are
-  dropped), a stop time with just one of its two times, and a date removed from a service that isn't
-  in calendar.txt but has an added date.
+  dropped), a stop time with just one of its two times, a station with no platforms, and a date
+  removed from a service that isn't in calendar.txt but has an added date.
+- A row of stops.txt with a missing or repeated stop_id gives no station a platform, and isn't warned
+  of as a station.
 - A row that's left out, as a bad or a repeated exception is, neither adds a date to its service nor
   removes one. A row of calendar.txt with a bad date still counts as a pattern for removals.
 - Route types 100 to 1799, the extended ones, are accepted. Columns that the program doesn't know are

@@ -36,8 +36,13 @@ fn find_place(feed: Feed, stop_id: Str) -> Place? {
   if stop.kind is some(:entrance | :node | :boarding_area) { return none }
   is_station = stop.kind == :station
   stop_ids = if is_station { feed.stops.with_children(stop_id) } else { Set.of([copy stop_id]) }
-  cautions = zone_caution(feed, stop)
+  cautions = platforms_caution(feed, stop_id) + zone_caution(feed, stop)
   Place { title: "{stop.name} ({stop_id})", cautions, is_station, stop_ids }
+}
+
+fn platforms_caution(feed: Feed, stop_id: Str) -> Text {
+  if not feed.stops.stations_without_platforms().has(stop_id) { return "" }
+  "This station has no platforms in stops.txt.\n"
 }
 
 fn zone_caution(feed: Feed, stop: Stop) -> Text {

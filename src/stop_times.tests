@@ -48,7 +48,11 @@ test "a trip can't call at a whole station" {
     "stop_id,stop_name,stop_lat,stop_lon,location_type",
     "S1,First,0,0,1",
     "S2,Second,0,0,0",
-  ]) == [`stop_times.txt:2: error: stop_id "S1" is a station, not a stop or platform`]
+  ])
+    == [
+      `stops.txt:2: warning: station "S1" has no platforms`,
+      `stop_times.txt:2: error: stop_id "S1" is a station, not a stop or platform`,
+    ]
 }
 
 test "nor at any other part of one" {

@@ -53,6 +53,10 @@ pub fn read(contents: [u8]?, edit problems: Problems) -> Stops {
     if stops.parent_problem(child) is some(message) { problems.error(:stops, child.line, message) }
   }
 
+  for id in stops.stations_without_platforms() {
+    problems.warn(:stops, stops.by_id[id].line, "station \"{id}\" has no platforms")
+  }
+
   stops
 }
 
@@ -94,6 +98,21 @@ fn Stops.parent_problem(self, child: Stop) -> Text? {
   actual = try @by_id.get(parent_id)?.kind
   if actual == expected { return none }
   "parent_station \"{parent_id}\" is {actual.noun}, but has to be {expected.noun}"
+}
+
+// Nothing but entrances and generic nodes is inside these. Any other child is a platform, or has
+// had an error of its own.
+pub fn Stops.stations_without_platforms(self) -> Set<Text> {
+  var found = Set<Text>()
+  for id, stop in @by_id {
+    if stop.kind == :station { found.add(id) }
+  }
+
+  for _, stop in @by_id {
+    if stop.kind is not some(:entrance | :node) { _ = found.swap_remove(stop.parent_id) }
+  }
+
+  found
 }
 
 // A platform in a station takes the station's stop_timezone, even an empty one.

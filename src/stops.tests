@@ -34,6 +34,7 @@ test "bad parents" {
       `stops.txt:4: error: parent_station "X" isn't in stops.txt`,
       `stops.txt:5: error: parent_station "B" is a stop or platform, but has to be a station`,
       "stops.txt:6: error: a station can't have a parent_station",
+      `stops.txt:6: warning: station "C" has no platforms`,
       "stops.txt:7: error: parent_station is missing",
       `stops.txt:8: error: parent_station "HUB" is a station, but has to be a stop or platform`,
     ]
@@ -49,5 +50,6 @@ test "an entrance needs a name and a position, and every part of a station needs
     "stops.txt:7: error: stop_name is missing",
     "stops.txt:7: error: stop_lat is missing",
     "stops.txt:7: error: stop_lon is missing",
+    `stops.txt:7: warning: station "X" has no platforms`,
   ]
 }

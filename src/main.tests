@@ -710,9 +710,7 @@ test "a refusal, or the note on frequencies, follows the shortened list" with sc
     errors = "{unknown_stops(10)}gtfs: 4 more errors{advice}"
     expect run_command(command.replace("S1", "GONE"))
       == CommandResult { exit_code: 2, stderr: errors + "gtfs: stops.txt has no stop_id GONE\n" }
-    note = "note: frequencies.txt isn't read, so a trip that it repeats is listed once, "
-      + "at its stop_times.txt times\n"
-    expect run_command(command).stderr == errors + note + caution
+    expect run_command(command).stderr == errors + frequencies_note + caution
   })
 }
 
@@ -965,5 +963,25 @@ test "a station has no platforms if parent_station has wrong capitals" with scen
 
       """
     expect run_command("check feed") == CommandResult { exit_code: 1, stdout }
+  })
+}
+
+const frequencies_note = "note: frequencies.txt isn't read, so a trip that it repeats is listed once, at its stop_times.txt times\n"
+
+test "Frequencies.txt gets the note that frequencies.txt does" with scenarios {
+  with_night_owl(() => {
+    add_columns("stops.txt", "stop_timezone", "America/New_York")
+    write_file(
+      "feed/Frequencies.txt",
+      "trip_id,start_time,end_time,headway_secs\nearly,06:00:00,09:00:00,600\n",
+    )
+    stdout = """
+      Market Street (MARKET), from Friday 2027-01-15 07:00 until Friday 2027-01-15 08:00
+
+      No departures.
+
+      """
+    expect run_command("board feed MARKET 2027-01-15T07:00 2027-01-15T08:00")
+      == CommandResult { stdout, stderr: frequencies_note }
   })
 }

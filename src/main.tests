@@ -331,15 +331,17 @@ type Letter = Int where 0 <= it < 14
 data Name { stem: Stem, capitals: List<Letter>, ending: Ending }
 type Names = List<Name> where it.size <= 6
 
-fn Name.text(self) -> Text {
+fn Name.text(self) -> Text { with_capitals(@stem.text, @capitals) + endings[@ending] }
+
+fn with_capitals(stem: Str, capitals: [Letter]) -> Text {
   var text = ""
-  for at, byte in @stem.text.bytes {
+  for at, byte in stem.bytes {
     text.push_char(
-      Char(if @capitals.any(letter => letter == at) { byte.upper_ascii() } else { byte })
+      Char(if capitals.any(letter => letter == at) { byte.upper_ascii() } else { byte })
     )
   }
 
-  text + endings[@ending]
+  text
 }
 
 test "both commands name each file that looks like an absent calendar file, and no other" (
@@ -983,5 +985,32 @@ test "Frequencies.txt gets the note that frequencies.txt does" with scenarios {
       """
     expect run_command("board feed MARKET 2027-01-15T07:00 2027-01-15T08:00")
       == CommandResult { stdout, stderr: frequencies_note }
+  })
+}
+
+// How a name may start, and whether it's then taken for frequencies.txt.
+table RepeatsStem | text: Str         | is_meant: Bool {
+  exact           | "frequencies"     | true
+  shorter         | "frequencie"      | false
+  longer          | "frequencies_old" | false
+  hidden          | ".frequencies"    | false
+  prefixed        | "old.frequencies" | false
+}
+
+type RepeatsNames = List<(RepeatsStem, List<Letter>, Ending)> where it.size <= 4
+
+test "any names like frequencies.txt get one note, and no others do" (names: RepeatsNames)
+    with scenarios {
+  with_tool(() => {
+    command = each(timetable_commands)
+    stdout = run_command(command).stdout
+    for (stem, capitals, ending) in names {
+      name = with_capitals(stem.text, capitals) + endings[ending]
+      write_file("feed/{name}", "?")
+    }
+
+    stderr = if names.any(name => name.0.is_meant) { frequencies_note } else { "" }
+    expect run_command(command) == CommandResult { stdout, stderr }
+    expect run_command("check feed").exit_code == 0
   })
 }

@@ -3,6 +3,7 @@ import system
 import zone { Zone }
 import ./agencies
 import ./calendar { Calendar }
+import ./left_out
 import ./problems { File, Problems }
 import ./routes { Routes }
 import ./stop_times
@@ -74,8 +75,7 @@ fn check_presence(files: Files, names: [Text], edit problems: Problems) {
 fn report_misnamed(file: File, names: [Text], edit problems: Problems) {
   claim problems.includes(old problems)
 
-  stem = file.file_name.cut('.').0
-  alike = names.filter(name => name.cut('.').0.equals_no_case_ascii(stem))
+  alike = names.filter(name => left_out.looks_like(name, file.file_name))
   for name in alike.sorted_by(name => system.raw_name_bytes(name)) {
     problems.error(file, none, "the file is missing, but the folder has \"{name}\"")
   }

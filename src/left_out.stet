@@ -9,8 +9,13 @@ pub fn unread_files_note(names: [Text]) -> Text? {
   "note: not checked: {printf.replace_control_chars(unread.join(", "))}"
 }
 
+// The two are the same up to their first dots, ignoring ASCII capitals.
+pub fn looks_like(name: Str, file_name: Str) -> Bool {
+  name.cut('.').0.equals_no_case_ascii(file_name.cut('.').0)
+}
+
 // Of the files that are left out, this is the only one that changes what leaves a stop.
 pub fn frequencies_note(names: [Text]) -> Str? {
-  if not names.has("frequencies.txt") { return none }
+  if not names.any(name => looks_like(name, "frequencies.txt")) { return none }
   "note: frequencies.txt isn't read, so a trip that it repeats is listed once, at its stop_times.txt times"
 }

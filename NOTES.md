@@ -1,10 +1,7 @@
 # Notes
 
 ## Open questions
-- Should a timetable leave out backward times after the tenth error? The ticket that shortened the
-  list leaves all the rest to `check`, but rule 4 and SPEC.md say that backward times are always
-  reported, and the ticket doesn't name them. So they're still printed, and a feed with many of them
-  still gives a long list. To shorten those too, rule 4 has to change.
+None.
 
 ## Rules that must always hold
 1. A trip is on my stop's timetable exactly when its service runs that date, once for each time that
@@ -13,7 +10,8 @@
 3. A 25:10:00 departure stays on its own service date, after that day's late evening trips. It
    becomes a next-day clock time only for display, and to find its place on a board.
 4. I'm always told when a trip's times run backward, whichever command I run, however the rows are
-   ordered, and whatever untimed stops lie between.
+   ordered, and whatever untimed stops lie between. A timetable comes with every backward time,
+   however many there are.
 5. A bad value or a broken reference is reported with its file and its true line, and doesn't hide
    the problems in other rows. `check` prints them all, and a timetable counts any that it leaves out.
 6. I never get a timetable from a feed with errors without being told so. It's printed from what

@@ -3,6 +3,9 @@ import server/scenarios {
   CommandResult, read_file, remove_file, run_command, start_command, write_file,
 }
 import system { FakeDisk, FakeStdout }
+import ./end_to_end/edits {
+  add_column, add_lines, keep_first_lines, lines_of, move_file, replace_in, write_lines,
+}
 import ./problems { File }
 import ./samples { file_of, sample, sample_lines, stop_times_header }
 
@@ -106,10 +109,6 @@ test "files that are left out get a note, which isn't an error" with scenarios {
   })
 }
 
-fn add_row(file: File, row: Str) {
-  write_file("feed/{file.file_name}", file_of(sample_lines(file) + [copy row]))
-}
-
 // A row that gives the sample feed one error, and leaves its timetable as it is.
 table faulty_row(file: File) -> (Str, Str) {
   :agency         => ("B,,https://bus.example,America/New_York", "agency_name is missing")
@@ -130,7 +129,7 @@ test "both commands print an error in any file, and exit with 1" with scenarios 
     }
 
     (row, message) = faulty_row(file)
-    add_row(file, row)
+    add_lines(file.file_name, [copy row])
     report = "{file.file_name}:{sample_lines(file).size + 1}: error: {message}\n"
     expect run_command("check feed")
       == CommandResult { exit_code: 1, stdout: "{report}1 error, 0 warnings\n" }
@@ -143,8 +142,8 @@ test "a timetable comes with its few errors, even one that has no line, and no w
     with scenarios {
   with_tool(() => {
     write_file("feed/agency.txt", "")
-    add_row(:stops, "S4,,,0")
-    add_row(:calendar_dates, "X,20270115,2\nX,20270116,1")
+    add_lines("stops.txt", ["S4,,,0"])
+    add_lines("calendar_dates.txt", ["X,20270115,2", "X,20270116,1"])
     errors = """
       agency.txt: error: the file is empty
       stops.txt:5: error: stop_name is missing
@@ -158,10 +157,10 @@ test "a timetable comes with its few errors, even one that has no line, and no w
 
 test "warnings alone exit with 0, and only check prints them" with scenarios {
   with_tool(() => {
-    add_row(:stops, "S4, Fourth,0,0")
-    add_row(:calendar_dates, "X,20270115,2\nX,20270116,1")
-    add_row(:trips, "R,WK,U")
-    add_row(:stop_times, "U,1,S3,09:00:00,\nU,2,S2,09:10:00,09:10:00")
+    add_lines("stops.txt", ["S4, Fourth,0,0"])
+    add_lines("calendar_dates.txt", ["X,20270115,2", "X,20270116,1"])
+    add_lines("trips.txt", ["R,WK,U"])
+    add_lines("stop_times.txt", ["U,1,S3,09:00:00,", "U,2,S2,09:10:00,09:10:00"])
     stdout = """
       stops.txt:5: warning: spaces around values are ignored, here and in the rest of the file
       calendar_dates.txt:3: warning: service_id "X" has no weekly pattern to remove 2027-01-15 from
@@ -184,7 +183,7 @@ test "a wrong command line exits with 2" with scenarios {
 
 test "a stop's ID is matched exactly, and may start with a dash" with scenarios {
   with_tool(() => {
-    add_row(:stops, "-s1,Lower,0,0")
+    add_lines("stops.txt", ["-s1,Lower,0,0"])
     expect run_command("departures feed -- -s1 2027-01-15")
       == CommandResult { stdout: "Lower (-s1), service date Friday 2027-01-15\n\nNo departures.\n" }
     expect run_command("departures feed s1 2027-01-15").exit_code == 2
@@ -199,15 +198,6 @@ fn with_night_owl(scene: fn()) {
     for (name, contents) in night_owl { write_file("feed/{name}", contents) }
     scene()
   })
-}
-
-fn lines_of(name: Str) -> List<Text> {
-  contents = read_file("feed/{name}") else panic("the feed has that file")
-  contents.lines().map(line => copy line)
-}
-
-fn keep_first_lines(name: Str, count: Size) {
-  write_file("feed/{name}", file_of(lines_of(name)[..count]))
 }
 
 test "a trip that's cut from stop_times.txt is an error, whatever dates it runs on" with scenarios {
@@ -247,16 +237,11 @@ test "a feed with no trips is an error" with scenarios {
   })
 }
 
-fn move_file(name: Str, new_name: Str) {
-  write_file("feed/{new_name}", file_of(lines_of(name)))
-  remove_file("feed/{name}")
-}
-
 // Leaves no trip that depends on calendar_dates.txt alone.
 fn remove_holiday() {
   for name in ["calendar_dates.txt", "trips.txt", "stop_times.txt"] {
     kept = lines_of(name).filter(line => not line.lower_ascii().contains("holiday"))
-    write_file("feed/{name}", file_of(kept))
+    write_lines(name, kept)
   }
 }
 
@@ -377,16 +362,10 @@ test "both commands name each file that looks like an absent calendar file, and 
   })
 }
 
-fn add_lines(name: Str, lines: [Text]) {
-  write_file("feed/{name}", file_of(lines_of(name) + lines))
-}
-
-fn add_stop(row: Str) { add_lines("stops.txt", [copy row]) }
-
 test "an entrance, a generic node or a boarding area is refused" with scenarios {
   (code, parent): (Int, Str) = each((2, "CENTRAL"), (3, "CENTRAL"), (4, "C1"))
   with_night_owl(() => {
-    add_stop("E1,North Door,40.7503,-73.9903,{code},{parent}")
+    add_lines("stops.txt", ["E1,North Door,40.7503,-73.9903,{code},{parent}"])
     stderr = "gtfs: E1 isn't a stop or a station; try its parent_station {parent}\n"
     expect run_command("departures feed E1 2027-01-15") == CommandResult { exit_code: 2, stderr }
   })
@@ -394,7 +373,7 @@ test "an entrance, a generic node or a boarding area is refused" with scenarios 
 
 test "one with no parent is refused too, after the feed's errors" with scenarios {
   with_night_owl(() => {
-    add_stop("E1,North Door,40.7503,-73.9903,{each(2..=4)},")
+    add_lines("stops.txt", ["E1,North Door,40.7503,-73.9903,{each(2..=4)},"])
     stderr = "stops.txt:7: error: parent_station is missing\ngtfs: E1 isn't a stop or a station\n"
     expect run_command("departures feed E1 2027-01-15") == CommandResult { exit_code: 2, stderr }
   })
@@ -413,7 +392,7 @@ test "a stop with a bad location_type still gets its timetable" with scenarios {
 test "an arrival is listed when it gets in, and a departure when it leaves" with scenarios {
   with_night_owl(() => {
     keep_first_lines("trips.txt", 5)
-    write_file("feed/stop_times.txt", file_of([
+    write_lines("stop_times.txt", [
       "trip_id,arrival_time,departure_time,stop_id,stop_sequence,pickup_type",
       "owl,23:40:00,23:40:00,C2,1,",
       "owl,23:58:00,24:10:00,HARBOR,2,1",
@@ -424,7 +403,7 @@ test "an arrival is listed when it gets in, and a departure when it leaves" with
       "inbound,06:55:00,06:55:00,C1,2,",
       "late,23:45:00,23:45:00,C1,1,",
       "late,,24:05:00,HARBOR,2,",
-    ]))
+    ])
     stdout = """
       Harbor (HARBOR), service date Friday 2027-01-15
 
@@ -443,8 +422,10 @@ test "an arrival is listed when it gets in, and a departure when it leaves" with
 
 test "--estimate shows estimates, and sorts by them as by the feed's own times" with scenarios {
   with_night_owl(() => {
-    add_stop("PARK,Park Avenue,40.7450,-73.9920,0,")
-    add_stop("MILL,Mill Lane,40.7350,-73.9970,0,")
+    add_lines("stops.txt", [
+      "PARK,Park Avenue,40.7450,-73.9920,0,",
+      "MILL,Mill Lane,40.7350,-73.9970,0,",
+    ])
     add_lines("trips.txt", ["10,WEEKDAY,slow,Harbor", "N1,WEEKDAY,tie,Harbor"])
     add_lines("stop_times.txt", [
       "slow,23:30:00,23:45:00,C1,1",
@@ -530,10 +511,7 @@ test "a board from an expired feed names each date" with scenarios {
 
 test "a board from a feed with errors comes with them" with scenarios {
   with_night_owl(() => {
-    write_file(
-      "feed/stop_times.txt",
-      file_of(lines_of("stop_times.txt").map(line => line.replace("17:25", "16:25"))),
-    )
+    replace_in("stop_times.txt", "17:25", "16:25")
     report = "stop_times.txt:10: error: time runs backward: "
       + "arrival_time 16:25:00 is before departure_time 17:00:00 on line 8\n"
     stdout = """
@@ -631,7 +609,7 @@ test "a wrong window exits with 2, before the feed is read" with scenarios {
 test "a board has the refusals, notes and exit codes of a timetable" with scenarios {
   id: Str = each("MARKET", "E1", "S9")
   with_night_owl(() => {
-    add_stop("E1,North Door,40.7503,-73.9903,2,{each("CENTRAL", "")}")
+    add_lines("stops.txt", ["E1,North Door,40.7503,-73.9903,2,{each("CENTRAL", "")}"])
     write_file("feed/frequencies.txt", "?")
     listed = run_command("departures feed {id} 2027-01-15")
     outcome = run_command("board feed {id} 2027-01-15T00:00 2027-01-16T00:00")
@@ -683,8 +661,8 @@ test "a timetable comes with ten errors and a count of the rest, and check has a
 
 test "the ten errors are for the whole feed" with scenarios {
   with_tool(() => {
-    add_row(:stops, "S4,,0,0")
-    add_row(:routes, "Q,20,")
+    add_lines("stops.txt", ["S4,,0,0"])
+    add_lines("routes.txt", ["Q,20,"])
     add_broken_trip(11)
     errors =
       "stops.txt:5: error: stop_name is missing\nroutes.txt:3: error: route_type is missing\n"
@@ -696,7 +674,7 @@ test "the ten errors are for the whole feed" with scenarios {
 test "warnings don't count among the ten errors, or among the rest" with scenarios {
   (count, note): (Int, Text) = each((10, ""), (12, "gtfs: 2 more errors{advice}"))
   with_tool(() => {
-    add_row(:stops, "S4, Fourth,0,0")
+    add_lines("stops.txt", ["S4, Fourth,0,0"])
     add_broken_trip(count)
     add_lines("stop_times.txt", ["U,99,S3,10:00:00,"])
     expect run_command("check feed").stdout.ends_with("\n{count} errors, 2 warnings\n")
@@ -802,10 +780,6 @@ test "there's no timetable unless the whole list is written, including its last 
   expect Stdout.out.starts_with("First (S1)")
 }
 
-fn replace_in(name: Str, from: Str, to: Str) {
-  write_file("feed/{name}", file_of(lines_of(name).map(line => line.replace(from, to))))
-}
-
 test "a removal with a misspelled service is an error, and the timetable says so" with scenarios {
   with_night_owl(() => {
     replace_in("calendar_dates.txt", "WEEKDAY", "Weekday")
@@ -851,18 +825,12 @@ test "without calendar.txt, removals are errors unless their service has an adde
   })
 }
 
-// Adds `names` to the end of a file's header, and `values` to each of its rows.
-fn add_columns(name: Str, names: Str, values: Str) {
-  var lines = lines_of(name)
-  for at, edit line in lines { line.add(",{if at == 0 { names } else { values }}") }
-  write_file("feed/{name}", file_of(lines))
-}
-
 test "a column with wrong capitals is an error, and isn't read" with scenarios {
   with_night_owl(() => {
     stdout = run_command("departures feed MARKET 2027-01-15").stdout
-    add_columns("stop_times.txt", "Pickup_Type,PICKUP_TYPE,Shape_Dist_Traveled", "1,1,")
-    add_columns("trips.txt", "Trip_Headsign", "Elsewhere")
+    for column in ["Pickup_Type", "PICKUP_TYPE"] { add_column("stop_times.txt", column, "1") }
+    add_column("stop_times.txt", "Shape_Dist_Traveled")
+    add_column("trips.txt", "Trip_Headsign", "Elsewhere")
     report = "stop_times.txt:1: error: "
       + "the column pickup_type is missing, but the header has \"Pickup_Type\"\n"
     expect run_command("check feed")
@@ -882,22 +850,11 @@ test "a required column with wrong capitals is just one error" with scenarios {
   })
 }
 
-// Gives stops.txt a stop_timezone, which is empty for the stops that aren't listed.
-fn set_zones(zones: [(Str, Str)]) {
-  var lines = lines_of("stops.txt")
-  for at, edit line in lines {
-    name = zones.first_where(((id, _)) => line.starts_with("{id},"))?.1 else ""
-    line.add(",{if at == 0 { "stop_timezone" } else { name }}")
-  }
-
-  write_file("feed/stops.txt", file_of(lines))
-}
-
 const chicago_note = "Times are in America/New_York, but this stop is in America/Chicago.\n"
 
 test "a stop in another time zone keeps its times, under a line that says so" with scenarios {
   with_night_owl(() => {
-    set_zones([("MARKET", "America/Chicago")])
+    add_column("stops.txt", "stop_timezone", by_id: [("MARKET", "America/Chicago")])
     title = "Market Street (MARKET), service date Friday 2027-01-15\n"
     rest = """
 
@@ -917,7 +874,10 @@ test "a stop in another time zone keeps its times, under a line that says so" wi
 
 test "a platform is in its station's time zone, and not its own" with scenarios {
   with_night_owl(() => {
-    set_zones([("CENTRAL", "America/Chicago"), ("C1", "America/Denver")])
+    add_column("stops.txt", "stop_timezone", by_id: [
+      ("CENTRAL", "America/Chicago"),
+      ("C1", "America/Denver"),
+    ])
     stdout = """
       Central Station Bay 1 (C1), from Friday 2027-01-15 06:00 until Friday 2027-01-15 07:00
       Times are in America/New_York, but this stop is in America/Chicago.
@@ -936,8 +896,8 @@ test "a platform is in its station's time zone, and not its own" with scenarios 
 test "a station with no platforms says so, and check warns of it" with scenarios {
   with_night_owl(() => {
     replace_in("stops.txt", ",CENTRAL", ",")
-    add_stop("E1,North Entrance,40.7503,-73.9903,2,CENTRAL")
-    set_zones([("CENTRAL", "America/Chicago")])
+    add_lines("stops.txt", ["E1,North Entrance,40.7503,-73.9903,2,CENTRAL"])
+    add_column("stops.txt", "stop_timezone", by_id: [("CENTRAL", "America/Chicago")])
     stdout = """
       Central Station (CENTRAL), service date Friday 2027-01-15
       This station has no platforms in stops.txt.
@@ -956,7 +916,7 @@ test "a station with no platforms says so, and check warns of it" with scenarios
 test "a station has no platforms if parent_station has wrong capitals" with scenarios {
   with_night_owl(() => {
     replace_in("stops.txt", "parent_station", "Parent_Station")
-    add_columns("stop_times.txt", "Pickup_Type", "1")
+    add_column("stop_times.txt", "Pickup_Type", "1")
     stdout = """
       stops.txt:1: error: the column parent_station is missing, but the header has "Parent_Station"
       stops.txt:2: warning: station "CENTRAL" has no platforms
@@ -972,7 +932,7 @@ const frequencies_note = "note: frequencies.txt isn't read, so a trip that it re
 
 test "Frequencies.txt gets the note that frequencies.txt does" with scenarios {
   with_night_owl(() => {
-    add_columns("stops.txt", "stop_timezone", "America/New_York")
+    add_column("stops.txt", "stop_timezone", "America/New_York")
     write_file(
       "feed/Frequencies.txt",
       "trip_id,start_time,end_time,headway_secs\nearly,06:00:00,09:00:00,600\n",

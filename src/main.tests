@@ -79,7 +79,7 @@ test "an unknown stop or an impossible date exits with 2" with scenarios {
   })
 }
 
-test "both commands report a backward time, whatever the stop and the date" with scenarios {
+test "every command reports a backward time, whatever the stop and the date" with scenarios {
   with_tool(() => {
     rows = "T,1,S1,08:00:00,08:00:00\nT,2,S2,07:00:00,07:00:00\n"
     write_file("feed/stop_times.txt", "{stop_times_header}\n{rows}")
@@ -91,6 +91,7 @@ test "both commands report a backward time, whatever the stop and the date" with
     expect run_command("departures feed S1 2027-01-15")
       == CommandResult { exit_code: 1, stdout: sample_timetable, stderr }
     expect run_command("departures feed S3 2030-01-01").stderr == stderr
+    expect run_command("board feed S3 2030-01-01T00:00 2030-01-01T01:00").stderr == stderr
     expect run_command("departures feed S9 2027-01-15").stderr.starts_with(report)
   })
 }
@@ -120,7 +121,7 @@ table faulty_row(file: File) -> (Str, Str) {
   :stop_times     => ("T,,S3,09:00:00,09:00:00", "stop_sequence is missing")
 }
 
-test "both commands print an error in any file, and exit with 1" with scenarios {
+test "every command prints an error in any file, and exits with 1" with scenarios {
   file = each(File.all)
   with_tool(() => {
     // With a second agency, the route has to name its own.
@@ -135,6 +136,8 @@ test "both commands print an error in any file, and exit with 1" with scenarios 
       == CommandResult { exit_code: 1, stdout: "{report}1 error, 0 warnings\n" }
     expect run_command("departures feed S1 2027-01-15")
       == CommandResult { exit_code: 1, stdout: sample_timetable, stderr: report + caution }
+    board = run_command("board feed S1 2027-01-15T05:00 2027-01-15T09:00")
+    expect board.exit_code == 1 and board.stderr == report + caution
   })
 }
 
@@ -298,15 +301,19 @@ test "a name that only starts like a calendar file's is no error" with scenarios
   })
 }
 
-// How a name may start, and the calendar file that it's then taken for.
-table Stem  | text: Str             | meant: File? {
-  weeks     | "calendar"            | :calendar
-  dates     | "calendar_dates"      | :calendar_dates
-  shorter   | "calendar_date"       | none
-  longer    | "calendar_attributes" | none
-  hidden    | ".calendar"           | none
-  prefixed  | "old.calendar_dates"  | none
-  unrelated | "stops"               | none
+// How a file's name may start, given a word such as "calendar". Only `exact` is taken for that
+// word.
+type Stem = exact | shorter | longer | hidden | prefixed | unrelated
+
+fn Stem.text(self, word: Str) -> Text {
+  match self {
+    :exact => word
+    :shorter => word.first_bytes(word.size - 1)
+    :longer => "{word}_attributes"
+    :hidden => ".{word}"
+    :prefixed => "old.{word}"
+    :unrelated => "stops"
+  }
 }
 
 const endings: [Str; 8] = ["", ".", ".txt", ".TXT", ".csv", ".txt.txt", ".txt ", ".é"]
@@ -316,38 +323,50 @@ type Letter = Int where 0 <= it < 14
 data Name { stem: Stem, capitals: List<Letter>, ending: Ending }
 type Names = List<Name> where it.size <= 6
 
-fn Name.text(self) -> Text { with_capitals(@stem.text, @capitals) + endings[@ending] }
-
-fn with_capitals(stem: Str, capitals: [Letter]) -> Text {
+fn Name.text(self, word: Str) -> Text {
   var text = ""
-  for at, byte in stem.bytes {
+  for at, byte in @stem.text(word).bytes {
     text.push_char(
-      Char(if capitals.any(letter => letter == at) { byte.upper_ascii() } else { byte })
+      Char(if @capitals.any(letter => letter == at) { byte.upper_ascii() } else { byte })
     )
   }
 
-  text
+  text + endings[@ending]
 }
 
-test "both commands name each file that looks like an absent calendar file, and no other" (
-  names: Names,
+// Adds a file for each name that isn't one of the feed's own. Returns those that are taken for the
+// word, in order.
+fn add_files_named_after(word: Str, names: [Name]) -> List<Text> {
+  var alike = Set<Text>()
+  for name in names {
+    text = name.text(word)
+    if File.all.any(file => file.file_name == text) { continue }
+    write_file("feed/{text}", "?")
+    if name.stem is :exact { alike.add(text) }
+  }
+
+  alike.keys().sorted()
+}
+
+type CalendarNames = List<(Name, Bool)> where it.size <= 6
+
+test "every command names each file that looks like an absent calendar file, and no other" (
+  names: CalendarNames,
   lacks_weeks: Bool,
   lacks_dates: Bool,
 ) with scenarios {
-  others = names.filter(name => File.all.all(file => file.file_name != name.text()))
   with_tool(() => {
-    for name in others { write_file("feed/{name.text()}", "?") }
-
     var errors = ""
     if lacks_weeks and lacks_dates {
       errors.add("calendar.txt: error: the file is missing, and so is calendar_dates.txt\n")
     }
 
     for (file, is_absent) in [(File.calendar, lacks_weeks), (File.calendar_dates, lacks_dates)] {
+      own = names.filter(((_, is_for_dates)) => is_for_dates == (file is :calendar_dates))
+      alike = add_files_named_after(file.name, own.map(((name, _)) => name))
       if not is_absent { continue }
       remove_file("feed/{file.file_name}")
-      alike = Set.of(others.filter(name => name.stem.meant == file).map(name => name.text()))
-      for name in alike.keys().sorted() {
+      for name in alike {
         errors.add("{file.file_name}: error: the file is missing, but the folder has \"{name}\"\n")
       }
     }
@@ -356,9 +375,11 @@ test "both commands name each file that looks like an absent calendar file, and 
     checked = run_command("check feed")
     expect checked.exit_code == exit_code
     expect checked.stdout.lines().filter(line => line.contains(": error: ")) == errors.lines()
-    listed = run_command("departures feed S1 2027-01-15")
-    expect listed.exit_code == exit_code
-    expect listed.stderr == if errors.is_empty() { "" } else { errors + caution }
+    for command in timetable_commands {
+      listed = run_command(command)
+      expect listed.exit_code == exit_code
+      expect listed.stderr == if errors.is_empty() { "" } else { errors + caution }
+    }
   })
 }
 
@@ -948,28 +969,12 @@ test "Frequencies.txt gets the note that frequencies.txt does" with scenarios {
   })
 }
 
-// How a name may start, and whether it's then taken for frequencies.txt.
-table RepeatsStem | text: Str         | is_meant: Bool {
-  exact           | "frequencies"     | true
-  shorter         | "frequencie"      | false
-  longer          | "frequencies_old" | false
-  hidden          | ".frequencies"    | false
-  prefixed        | "old.frequencies" | false
-}
-
-type RepeatsNames = List<(RepeatsStem, List<Letter>, Ending)> where it.size <= 4
-
-test "any names like frequencies.txt get one note, and no others do" (names: RepeatsNames)
-    with scenarios {
+test "any names like frequencies.txt get one note, and no others do" (names: Names) with scenarios {
   with_tool(() => {
     command = each(timetable_commands)
     stdout = run_command(command).stdout
-    for (stem, capitals, ending) in names {
-      name = with_capitals(stem.text, capitals) + endings[ending]
-      write_file("feed/{name}", "?")
-    }
-
-    stderr = if names.any(name => name.0.is_meant) { frequencies_note } else { "" }
+    alike = add_files_named_after("frequencies", names)
+    stderr = if alike.is_empty() { "" } else { frequencies_note }
     expect run_command(command) == CommandResult { stdout, stderr }
     expect run_command("check feed").exit_code == 0
   })

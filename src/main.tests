@@ -1,55 +1,38 @@
 // These tests run the real main on a simulated machine.
-import server/scenarios {
-  CommandResult, read_file, remove_file, run_command, start_command, write_file,
-}
 import system { FakeDisk, FakeStdout }
+import server/scenarios { CommandResult, remove_file, run_command, write_file }
+import ./problems { File }
+import ./samples { file_of, sample, sample_lines }
 import ./end_to_end/edits {
   add_column, add_lines, keep_first_lines, lines_of, move_file, replace_in, write_lines,
 }
-import ./problems { File }
-import ./samples { file_of, sample, sample_lines, stop_times_header }
 
 // Runs a test's commands on a machine that has the sample feed in the folder `feed`.
-fn with_tool(scene: fn()) {
+pub fn with_tool(scene: fn()) {
   scenarios.run(main, autostart: false, () => {
     for file, contents in sample() { write_file("feed/{file.file_name}", contents) }
     scene()
   })
 }
 
-test "a valid feed passes" with scenarios {
-  with_tool(() => {
-    expect run_command("check feed") == CommandResult { stdout: "0 errors, 0 warnings\n" }
+const night_owl: [(Str, [u8])] = embed "../examples/night-owl/"
+
+// As `with_tool`, but `feed` is a copy of examples/night-owl.
+pub fn with_night_owl(scene: fn()) {
+  scenarios.run(main, autostart: false, () => {
+    for (name, contents) in night_owl { write_file("feed/{name}", contents) }
+    scene()
   })
 }
 
-test "a feed with errors exits with 1" with scenarios {
-  with_tool(() => {
-    write_file("other/readme.txt", "")
-    outcome = run_command("check other")
-    expect outcome.exit_code == 1
-    expect outcome.stdout.starts_with("agency.txt: error: the file is missing\n")
-    expect outcome.stdout.ends_with("6 errors, 0 warnings\n")
-  })
-}
+// Each way to print a page from the sample feed.
+pub const page_commands: [Str; 3] = [
+  "departures feed S1 2027-01-15",
+  "departures --estimate feed S1 2027-01-15",
+  "board feed S1 2027-01-15T05:00 2027-01-15T09:00",
+]
 
-test "a folder that can't be read exits with 2" with scenarios {
-  with_tool(() => {
-    expect run_command("check nowhere")
-      == CommandResult { exit_code: 2, stderr: "gtfs: \"nowhere\": no such file or folder\n" }
-    expect run_command("check feed/stops.txt").exit_code == 2
-  })
-}
-
-test "a reader that goes away ends the tool with 141" with scenarios {
-  with_tool(() => {
-    process = start_command("check feed")
-    process.close_output()
-    expect process.wait_for_exit(1m) == 141
-  })
-}
-
-const sample_timetable = """
+pub const sample_timetable = """
   First (S1), service date Friday 2027-01-15
 
   Time      Clock     Route  To      Trip  Notes
@@ -59,42 +42,9 @@ const sample_timetable = """
 
   """
 
-const caution = "gtfs: the feed has errors, so this timetable may be wrong\n"
+pub const may_be_wrong = "gtfs: the feed has errors, so this timetable may be wrong\n"
 
-test "a timetable's date can be written either way" with scenarios {
-  with_tool(() => {
-    expect run_command("departures feed S1 2027-01-15")
-      == CommandResult { stdout: sample_timetable }
-    expect run_command("departures feed S1 20270115") == CommandResult { stdout: sample_timetable }
-  })
-}
-
-test "an unknown stop or an impossible date exits with 2" with scenarios {
-  with_tool(() => {
-    expect run_command("departures feed S9 2027-01-15")
-      == CommandResult { exit_code: 2, stderr: "gtfs: stops.txt has no stop_id S9\n" }
-    outcome = run_command("departures feed S1 2027-02-29")
-    expect outcome.exit_code == 2 and outcome.stdout.is_empty()
-    expect outcome.stderr.contains("DATE has to be a real date")
-  })
-}
-
-test "every command reports a backward time, whatever the stop and the date" with scenarios {
-  with_tool(() => {
-    rows = "T,1,S1,08:00:00,08:00:00\nT,2,S2,07:00:00,07:00:00\n"
-    write_file("feed/stop_times.txt", "{stop_times_header}\n{rows}")
-    report = "stop_times.txt:3: error: time runs backward: "
-      + "arrival_time 07:00:00 is before departure_time 08:00:00 on line 2\n"
-    stderr = report + caution
-    expect run_command("check feed")
-      == CommandResult { exit_code: 1, stdout: "{report}1 error, 0 warnings\n" }
-    expect run_command("departures feed S1 2027-01-15")
-      == CommandResult { exit_code: 1, stdout: sample_timetable, stderr }
-    expect run_command("departures feed S3 2030-01-01").stderr == stderr
-    expect run_command("board feed S3 2030-01-01T00:00 2030-01-01T01:00").stderr == stderr
-    expect run_command("departures feed S9 2027-01-15").stderr.starts_with(report)
-  })
-}
+pub const frequencies_note = "note: frequencies.txt isn't read, so a trip that it repeats is listed once, at its stop_times.txt times\n"
 
 test "files that are left out get a note, which isn't an error" with scenarios {
   with_tool(() => {
@@ -107,99 +57,6 @@ test "files that are left out get a note, which isn't an error" with scenarios {
     expect outcome.exit_code == 0 and outcome.stdout == sample_timetable
     expect outcome.stderr.starts_with("note: frequencies.txt isn't read")
     expect run_command("--help").stdout.contains("live updates are left out")
-  })
-}
-
-// A row that gives the sample feed one error, and leaves its timetable as it is.
-table faulty_row(file: File) -> (Str, Str) {
-  :agency         => ("B,,https://bus.example,America/New_York", "agency_name is missing")
-  :stops          => ("S4,,0,0", "stop_name is missing")
-  :routes         => ("Q,20,", "route_type is missing")
-  :calendar       => ("X,1,1,1,1,1,1,,20270101,20271231", "sunday is missing")
-  :calendar_dates => ("WK,,1", "date is missing")
-  :trips          => ("R,WK,", "trip_id is missing")
-  :stop_times     => ("T,,S3,09:00:00,09:00:00", "stop_sequence is missing")
-}
-
-test "every command prints an error in any file, and exits with 1" with scenarios {
-  file = each(File.all)
-  with_tool(() => {
-    // With a second agency, the route has to name its own.
-    if file is :agency {
-      write_file("feed/routes.txt", "route_id,route_short_name,route_type,agency_id\nR,10,3,A")
-    }
-
-    (row, message) = faulty_row(file)
-    add_lines(file.file_name, [copy row])
-    report = "{file.file_name}:{sample_lines(file).size + 1}: error: {message}\n"
-    expect run_command("check feed")
-      == CommandResult { exit_code: 1, stdout: "{report}1 error, 0 warnings\n" }
-    expect run_command("departures feed S1 2027-01-15")
-      == CommandResult { exit_code: 1, stdout: sample_timetable, stderr: report + caution }
-    board = run_command("board feed S1 2027-01-15T05:00 2027-01-15T09:00")
-    expect board.exit_code == 1 and board.stderr == report + caution
-  })
-}
-
-test "a timetable comes with its few errors, even one that has no line, and no warning"
-    with scenarios {
-  with_tool(() => {
-    write_file("feed/agency.txt", "")
-    add_lines("stops.txt", ["S4,,,0"])
-    add_lines("calendar_dates.txt", ["X,20270115,2", "X,20270116,1"])
-    errors = """
-      agency.txt: error: the file is empty
-      stops.txt:5: error: stop_name is missing
-      stops.txt:5: error: stop_lat is missing
-
-      """
-    expect run_command("departures feed S1 2027-01-15")
-      == CommandResult { exit_code: 1, stdout: sample_timetable, stderr: errors + caution }
-  })
-}
-
-test "warnings alone exit with 0, and only check prints them" with scenarios {
-  with_tool(() => {
-    add_lines("stops.txt", ["S4, Fourth,0,0"])
-    add_lines("calendar_dates.txt", ["X,20270115,2", "X,20270116,1"])
-    add_lines("trips.txt", ["R,WK,U"])
-    add_lines("stop_times.txt", ["U,1,S3,09:00:00,", "U,2,S2,09:10:00,09:10:00"])
-    stdout = """
-      stops.txt:5: warning: spaces around values are ignored, here and in the rest of the file
-      calendar_dates.txt:3: warning: service_id "X" has no weekly pattern to remove 2027-01-15 from
-      stop_times.txt:4: warning: only one of arrival_time and departure_time is given, so it stands for both
-      0 errors, 3 warnings
-
-      """
-    expect run_command("check feed") == CommandResult { stdout }
-    expect run_command("departures feed S1 2027-01-15")
-      == CommandResult { stdout: sample_timetable }
-  })
-}
-
-test "a wrong command line exits with 2" with scenarios {
-  with_tool(() => {
-    outcome = run_command(each("", "check", "departures feed S1", "arrivals feed"))
-    expect outcome.exit_code == 2 and outcome.stdout.is_empty() and not outcome.stderr.is_empty()
-  })
-}
-
-test "a stop's ID is matched exactly, and may start with a dash" with scenarios {
-  with_tool(() => {
-    add_lines("stops.txt", ["-s1,Lower,0,0"])
-    expect run_command("departures feed -- -s1 2027-01-15")
-      == CommandResult { stdout: "Lower (-s1), service date Friday 2027-01-15\n\nNo departures.\n" }
-    expect run_command("departures feed s1 2027-01-15").exit_code == 2
-  })
-}
-
-const night_owl: [(Str, [u8])] = embed "../examples/night-owl/"
-
-// As `with_tool`, but `feed` is a copy of examples/night-owl.
-fn with_night_owl(scene: fn()) {
-  scenarios.run(main, autostart: false, () => {
-    for (name, contents) in night_owl { write_file("feed/{name}", contents) }
-    scene()
   })
 }
 
@@ -223,7 +80,7 @@ test "a trip that's cut from stop_times.txt is an error, whatever dates it runs 
 
       """
     expect run_command("departures feed MARKET 2027-01-15")
-      == CommandResult { exit_code: 1, stdout, stderr: errors + caution }
+      == CommandResult { exit_code: 1, stdout, stderr: errors + may_be_wrong }
     expect run_command("check feed")
       == CommandResult { exit_code: 1, stdout: "{errors}3 errors, 0 warnings\n" }
   })
@@ -236,7 +93,7 @@ test "a feed with no trips is an error" with scenarios {
     expect run_command("check feed")
       == CommandResult { exit_code: 1, stdout: "{report}1 error, 0 warnings\n" }
     outcome = run_command("departures feed MARKET 2027-01-15")
-    expect outcome.exit_code == 1 and outcome.stderr == report + caution
+    expect outcome.exit_code == 1 and outcome.stderr == report + may_be_wrong
   })
 }
 
@@ -267,7 +124,7 @@ test "a misnamed calendar file is an error, and isn't read" with scenarios {
 
       """
     expect run_command("departures feed MARKET 2027-01-18")
-      == CommandResult { exit_code: 1, stdout, stderr: report + caution }
+      == CommandResult { exit_code: 1, stdout, stderr: report + may_be_wrong }
   })
 }
 
@@ -375,10 +232,10 @@ test "every command names each file that looks like an absent calendar file, and
     checked = run_command("check feed")
     expect checked.exit_code == exit_code
     expect checked.stdout.lines().filter(line => line.contains(": error: ")) == errors.lines()
-    for command in timetable_commands {
+    for command in page_commands {
       listed = run_command(command)
       expect listed.exit_code == exit_code
-      expect listed.stderr == if errors.is_empty() { "" } else { errors + caution }
+      expect listed.stderr == if errors.is_empty() { "" } else { errors + may_be_wrong }
     }
   })
 }
@@ -406,7 +263,7 @@ test "a stop with a bad location_type still gets its timetable" with scenarios {
     write_file("feed/stops.txt", stops)
     report = "stops.txt:2: error: location_type \"5\" isn't a number from 0 to 4\n"
     expect run_command("departures feed S1 2027-01-15")
-      == CommandResult { exit_code: 1, stdout: sample_timetable, stderr: report + caution }
+      == CommandResult { exit_code: 1, stdout: sample_timetable, stderr: report + may_be_wrong }
   })
 }
 
@@ -530,26 +387,6 @@ test "a board from an expired feed names each date" with scenarios {
   })
 }
 
-test "a board from a feed with errors comes with them" with scenarios {
-  with_night_owl(() => {
-    replace_in("stop_times.txt", "17:25", "16:25")
-    report = "stop_times.txt:10: error: time runs backward: "
-      + "arrival_time 16:25:00 is before departure_time 17:00:00 on line 8\n"
-    stdout = """
-      Market Street (MARKET), from Friday 2027-01-15 12:00 until Saturday 2027-01-16 00:00
-
-      Date        Clock          Route  To               Trip     Service date  Time       Notes
-      2027-01-15  ~17:00:00 EST  10     Central Station  inbound  2027-01-15    ~17:00:00  after 17:00:00; before 16:25:00
-      2027-01-15  23:50:00 EST   10     Harbor           late     2027-01-15    23:50:00
-
-      2 departures
-
-      """
-    expect run_command("board feed MARKET 2027-01-15T12:00 2027-01-16T00:00")
-      == CommandResult { exit_code: 1, stdout, stderr: report + caution }
-  })
-}
-
 // As `with_night_owl`, but six trips leave MARKET in the small hours of every day.
 fn with_night_trips(scene: fn()) {
   with_night_owl(() => {
@@ -614,19 +451,6 @@ test "a board that ends in a skipped hour ends at the jump" with scenarios {
   })
 }
 
-test "a wrong window exits with 2, before the feed is read" with scenarios {
-  (to, message): (Str, Str) = each(
-    ("2027-01-15T02:00", "TO has to be later than FROM"),
-    ("2027-01-23T00:00", "TO's date can be at most seven days after FROM's"),
-    ("2027-01-15T24:00", "FROM and TO have to be real dates with times"),
-  )
-  with_night_owl(() => {
-    outcome = run_command("board {each("feed", "nowhere")} MARKET 2027-01-15T23:00 {to}")
-    expect outcome.exit_code == 2 and outcome.stdout.is_empty()
-    expect outcome.stderr.contains(message)
-  })
-}
-
 test "a board has the refusals, notes and exit codes of a timetable" with scenarios {
   id: Str = each("MARKET", "E1", "S9")
   with_night_owl(() => {
@@ -654,14 +478,8 @@ fn unknown_stops(count: Int) -> Text {
 
 const advice = "; run gtfs check to see them all\n"
 
-const timetable_commands: [Str; 3] = [
-  "departures feed S1 2027-01-15",
-  "departures --estimate feed S1 2027-01-15",
-  "board feed S1 2027-01-15T05:00 2027-01-15T09:00",
-]
-
 test "a timetable comes with ten errors and a count of the rest, and check has all" with scenarios {
-  command = each(timetable_commands)
+  command = each(page_commands)
   (count, note): (Int, Text) = each(
     (10, ""),
     (11, "gtfs: 1 more error{advice}"),
@@ -672,7 +490,7 @@ test "a timetable comes with ten errors and a count of the rest, and check has a
     stdout = run_command(command).stdout
     add_broken_trip(count)
     expect run_command(command)
-      == CommandResult { exit_code: 1, stdout, stderr: unknown_stops(10) + note + caution }
+      == CommandResult { exit_code: 1, stdout, stderr: unknown_stops(10) + note + may_be_wrong }
     expect run_command("check feed") == CommandResult {
       exit_code: 1,
       stdout: "{unknown_stops(count)}{count.with_commas()} errors, 0 warnings\n",
@@ -687,8 +505,8 @@ test "the ten errors are for the whole feed" with scenarios {
     add_broken_trip(11)
     errors =
       "stops.txt:5: error: stop_name is missing\nroutes.txt:3: error: route_type is missing\n"
-    expect run_command(each(timetable_commands)).stderr
-      == "{errors}{unknown_stops(8)}gtfs: 3 more errors{advice}{caution}"
+    expect run_command(each(page_commands)).stderr
+      == "{errors}{unknown_stops(8)}gtfs: 3 more errors{advice}{may_be_wrong}"
   })
 }
 
@@ -699,7 +517,7 @@ test "warnings don't count among the ten errors, or among the rest" with scenari
     add_broken_trip(count)
     add_lines("stop_times.txt", ["U,99,S3,10:00:00,"])
     expect run_command("check feed").stdout.ends_with("\n{count} errors, 2 warnings\n")
-    expect run_command(each(timetable_commands)).stderr == unknown_stops(10) + note + caution
+    expect run_command(each(page_commands)).stderr == unknown_stops(10) + note + may_be_wrong
   })
 }
 
@@ -707,11 +525,11 @@ test "a refusal, or the note on frequencies, follows the shortened list" with sc
   with_tool(() => {
     add_broken_trip(14)
     write_file("feed/frequencies.txt", "?")
-    command = each(timetable_commands)
+    command = each(page_commands)
     errors = "{unknown_stops(10)}gtfs: 4 more errors{advice}"
     expect run_command(command.replace("S1", "GONE"))
       == CommandResult { exit_code: 2, stderr: errors + "gtfs: stops.txt has no stop_id GONE\n" }
-    expect run_command(command).stderr == errors + frequencies_note + caution
+    expect run_command(command).stderr == errors + frequencies_note + may_be_wrong
   })
 }
 
@@ -726,9 +544,9 @@ test "backward times after the tenth error are printed, and aren't counted as le
       stop_times.txt:{count + 5}: error: time runs backward: departure_time 09:20:00 is before arrival_time 09:30:00
 
       """
-    command = each(timetable_commands)
+    command = each(page_commands)
     errors = unknown_stops(10) + reports + note
-    expect run_command(command).stderr == errors + caution
+    expect run_command(command).stderr == errors + may_be_wrong
     expect run_command(command.replace("S1", "S9")).stderr
       == errors + "gtfs: stops.txt has no stop_id S9\n"
   })
@@ -767,7 +585,7 @@ test "the errors that are printed and those left out add up to check's" (
       else => "gtfs: {errors.size - kept.size} more errors{advice}"
     }
 
-    expect run_command(each(timetable_commands)).stderr == "{kept.join("\n")}\n{note}{caution}"
+    expect run_command(each(page_commands)).stderr == "{kept.join("\n")}\n{note}{may_be_wrong}"
   })
 }
 
@@ -820,7 +638,7 @@ test "a removal with a misspelled service is an error, and the timetable says so
 
       """
     expect run_command("departures feed MARKET 2027-01-18")
-      == CommandResult { exit_code: 1, stdout, stderr: report + caution }
+      == CommandResult { exit_code: 1, stdout, stderr: report + may_be_wrong }
   })
 }
 
@@ -857,7 +675,7 @@ test "a column with wrong capitals is an error, and isn't read" with scenarios {
     expect run_command("check feed")
       == CommandResult { exit_code: 1, stdout: "{report}1 error, 0 warnings\n" }
     expect run_command("departures feed MARKET 2027-01-15")
-      == CommandResult { exit_code: 1, stdout, stderr: report + caution }
+      == CommandResult { exit_code: 1, stdout, stderr: report + may_be_wrong }
   })
 }
 
@@ -949,8 +767,6 @@ test "a station has no platforms if parent_station has wrong capitals" with scen
   })
 }
 
-const frequencies_note = "note: frequencies.txt isn't read, so a trip that it repeats is listed once, at its stop_times.txt times\n"
-
 test "Frequencies.txt gets the note that frequencies.txt does" with scenarios {
   with_night_owl(() => {
     add_column("stops.txt", "stop_timezone", "America/New_York")
@@ -971,7 +787,7 @@ test "Frequencies.txt gets the note that frequencies.txt does" with scenarios {
 
 test "any names like frequencies.txt get one note, and no others do" (names: Names) with scenarios {
   with_tool(() => {
-    command = each(timetable_commands)
+    command = each(page_commands)
     stdout = run_command(command).stdout
     alike = add_files_named_after("frequencies", names)
     stderr = if alike.is_empty() { "" } else { frequencies_note }

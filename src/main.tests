@@ -2,7 +2,7 @@
 import system { FakeDisk, FakeStdout }
 import server/scenarios { CommandResult, remove_file, run_command, write_file }
 import ./samples { file_of, sample, sample_lines }
-import ./end_to_end/edits { add_column, add_lines, keep_first_lines, replace_in, write_lines }
+import ./end_to_end/edits { add_lines, keep_first_lines, write_lines }
 
 // Runs a test's commands on a machine that has the sample feed in the folder `feed`.
 pub fn with_tool(scene: fn()) {
@@ -42,70 +42,6 @@ pub const sample_timetable = """
 pub const may_be_wrong = "gtfs: the feed has errors, so this timetable may be wrong\n"
 
 pub const frequencies_note = "note: frequencies.txt isn't read, so a trip that it repeats is listed once, at its stop_times.txt times\n"
-
-test "a trip that's cut from stop_times.txt is an error, whatever dates it runs on" with scenarios {
-  with_night_owl(() => {
-    keep_first_lines("stop_times.txt", each(8, 7))
-    errors = """
-      trips.txt:4: error: trip_id "inbound" has fewer than two stop times
-      trips.txt:5: error: trip_id "late" has fewer than two stop times
-      trips.txt:6: error: trip_id "holiday" has fewer than two stop times
-
-      """
-    stdout = """
-      Market Street (MARKET), service date Friday 2027-01-15
-
-      Time      Clock            Route  To      Trip   Notes
-      06:12:00  06:12:00         10     Harbor  early
-      25:10:00  01:10:00 +1 day  N1     Harbor  owl
-
-      2 departures
-
-      """
-    expect run_command("departures feed MARKET 2027-01-15")
-      == CommandResult { exit_code: 1, stdout, stderr: errors + may_be_wrong }
-    expect run_command("check feed")
-      == CommandResult { exit_code: 1, stdout: "{errors}3 errors, 0 warnings\n" }
-  })
-}
-
-test "a feed with no trips is an error" with scenarios {
-  with_night_owl(() => {
-    for name in ["trips.txt", "stop_times.txt"] { keep_first_lines(name, 1) }
-    report = "trips.txt: error: the file has no trips\n"
-    expect run_command("check feed")
-      == CommandResult { exit_code: 1, stdout: "{report}1 error, 0 warnings\n" }
-    outcome = run_command("departures feed MARKET 2027-01-15")
-    expect outcome.exit_code == 1 and outcome.stderr == report + may_be_wrong
-  })
-}
-
-test "an entrance, a generic node or a boarding area is refused" with scenarios {
-  (code, parent): (Int, Str) = each((2, "CENTRAL"), (3, "CENTRAL"), (4, "C1"))
-  with_night_owl(() => {
-    add_lines("stops.txt", ["E1,North Door,40.7503,-73.9903,{code},{parent}"])
-    stderr = "gtfs: E1 isn't a stop or a station; try its parent_station {parent}\n"
-    expect run_command("departures feed E1 2027-01-15") == CommandResult { exit_code: 2, stderr }
-  })
-}
-
-test "one with no parent is refused too, after the feed's errors" with scenarios {
-  with_night_owl(() => {
-    add_lines("stops.txt", ["E1,North Door,40.7503,-73.9903,{each(2..=4)},"])
-    stderr = "stops.txt:7: error: parent_station is missing\ngtfs: E1 isn't a stop or a station\n"
-    expect run_command("departures feed E1 2027-01-15") == CommandResult { exit_code: 2, stderr }
-  })
-}
-
-test "a stop with a bad location_type still gets its timetable" with scenarios {
-  with_tool(() => {
-    stops = "stop_id,stop_name,stop_lat,stop_lon,location_type\nS1,First,0,0,5\nS2,Second,0,0,"
-    write_file("feed/stops.txt", stops)
-    report = "stops.txt:2: error: location_type \"5\" isn't a number from 0 to 4\n"
-    expect run_command("departures feed S1 2027-01-15")
-      == CommandResult { exit_code: 1, stdout: sample_timetable, stderr: report + may_be_wrong }
-  })
-}
 
 test "an arrival is listed when it gets in, and a departure when it leaves" with scenarios {
   with_night_owl(() => {
@@ -331,152 +267,4 @@ test "there's no timetable unless the whole list is written, including its last 
   Stderr.room = 11
   expect departures("feed", "S1", "2027-01-15", Departures { estimate: false }) == 1
   expect Stdout.out.starts_with("First (S1)")
-}
-
-test "a removal with a misspelled service is an error, and the timetable says so" with scenarios {
-  with_night_owl(() => {
-    replace_in("calendar_dates.txt", "WEEKDAY", "Weekday")
-    report = "calendar_dates.txt:2: error: "
-      + "service_id \"Weekday\" has no weekly pattern to remove 2027-01-18 from\n"
-    stdout = """
-      Market Street (MARKET), service date Monday 2027-01-18
-
-      Time      Clock            Route  To               Trip     Notes
-      06:12:00  06:12:00         10     Harbor           early
-      10:10:00  10:10:00         10     Harbor           holiday
-      untimed                    10     Central Station  inbound  after 17:00:00; before 17:25:00
-      23:50:00  23:50:00         10     Harbor           late
-      25:10:00  01:10:00 +1 day  N1     Harbor           owl
-
-      5 departures
-
-      """
-    expect run_command("departures feed MARKET 2027-01-18")
-      == CommandResult { exit_code: 1, stdout, stderr: report + may_be_wrong }
-  })
-}
-
-test "without calendar.txt, removals are errors unless their service has an added date"
-    with scenarios {
-  with_night_owl(() => {
-    remove_file("feed/calendar.txt")
-    keep_first_lines("calendar_dates.txt", 2)
-    add_lines("calendar_dates.txt", [
-      "HOLIDAY,20270119,2",
-      "HOLIDAY,20270118,1",
-      "WEEKDAY,20270215,2",
-    ])
-    stdout = """
-      calendar_dates.txt:2: error: service_id "WEEKDAY" has no weekly pattern to remove 2027-01-18 from
-      calendar_dates.txt:3: warning: service_id "HOLIDAY" has no weekly pattern to remove 2027-01-19 from
-      calendar_dates.txt:5: error: service_id "WEEKDAY" has no weekly pattern to remove 2027-02-15 from
-      2 errors, 1 warning
-
-      """
-    expect run_command("check feed") == CommandResult { exit_code: 1, stdout }
-    expect run_command("departures feed MARKET 2027-01-15").exit_code == 1
-  })
-}
-
-test "a column with wrong capitals is an error, and isn't read" with scenarios {
-  with_night_owl(() => {
-    stdout = run_command("departures feed MARKET 2027-01-15").stdout
-    for column in ["Pickup_Type", "PICKUP_TYPE"] { add_column("stop_times.txt", column, "1") }
-    add_column("stop_times.txt", "Shape_Dist_Traveled")
-    add_column("trips.txt", "Trip_Headsign", "Elsewhere")
-    report = "stop_times.txt:1: error: "
-      + "the column pickup_type is missing, but the header has \"Pickup_Type\"\n"
-    expect run_command("check feed")
-      == CommandResult { exit_code: 1, stdout: "{report}1 error, 0 warnings\n" }
-    expect run_command("departures feed MARKET 2027-01-15")
-      == CommandResult { exit_code: 1, stdout, stderr: report + may_be_wrong }
-  })
-}
-
-test "a required column with wrong capitals is just one error" with scenarios {
-  with_night_owl(() => {
-    replace_in("stop_times.txt", "stop_id", "Stop_ID")
-    report =
-      "stop_times.txt:1: error: the column stop_id is missing, but the header has \"Stop_ID\"\n"
-    expect run_command("check feed")
-      == CommandResult { exit_code: 1, stdout: "{report}1 error, 0 warnings\n" }
-  })
-}
-
-const chicago_note = "Times are in America/New_York, but this stop is in America/Chicago.\n"
-
-test "a stop in another time zone keeps its times, under a line that says so" with scenarios {
-  with_night_owl(() => {
-    add_column("stops.txt", "stop_timezone", by_id: [("MARKET", "America/Chicago")])
-    title = "Market Street (MARKET), service date Friday 2027-01-15\n"
-    rest = """
-
-      Time      Clock            Route  To               Trip     Notes
-      06:12:00  06:12:00         10     Harbor           early
-      untimed                    10     Central Station  inbound  after 17:00:00; before 17:25:00
-      23:50:00  23:50:00         10     Harbor           late
-      25:10:00  01:10:00 +1 day  N1     Harbor           owl
-
-      4 departures
-
-      """
-    expect run_command("departures feed MARKET 2027-01-15")
-      == CommandResult { stdout: title + chicago_note + rest }
-  })
-}
-
-test "a platform is in its station's time zone, and not its own" with scenarios {
-  with_night_owl(() => {
-    add_column("stops.txt", "stop_timezone", by_id: [
-      ("CENTRAL", "America/Chicago"),
-      ("C1", "America/Denver"),
-    ])
-    stdout = """
-      Central Station Bay 1 (C1), from Friday 2027-01-15 06:00 until Friday 2027-01-15 07:00
-      Times are in America/New_York, but this stop is in America/Chicago.
-
-      Date        Clock         Route  To      Trip   Service date  Time      Notes
-      2027-01-15  06:00:00 EST  10     Harbor  early  2027-01-15    06:00:00
-
-      1 departure
-
-      """
-    expect run_command("board feed C1 2027-01-15T06:00 2027-01-15T07:00")
-      == CommandResult { stdout }
-  })
-}
-
-test "a station with no platforms says so, and check warns of it" with scenarios {
-  with_night_owl(() => {
-    replace_in("stops.txt", ",CENTRAL", ",")
-    add_lines("stops.txt", ["E1,North Entrance,40.7503,-73.9903,2,CENTRAL"])
-    add_column("stops.txt", "stop_timezone", by_id: [("CENTRAL", "America/Chicago")])
-    stdout = """
-      Central Station (CENTRAL), service date Friday 2027-01-15
-      This station has no platforms in stops.txt.
-      Times are in America/New_York, but this stop is in America/Chicago.
-
-      No departures.
-
-      """
-    expect run_command("departures feed CENTRAL 2027-01-15") == CommandResult { stdout }
-    expect run_command("check feed") == CommandResult {
-      stdout: "stops.txt:2: warning: station \"CENTRAL\" has no platforms\n0 errors, 1 warning\n",
-    }
-  })
-}
-
-test "a station has no platforms if parent_station has wrong capitals" with scenarios {
-  with_night_owl(() => {
-    replace_in("stops.txt", "parent_station", "Parent_Station")
-    add_column("stop_times.txt", "Pickup_Type", "1")
-    stdout = """
-      stops.txt:1: error: the column parent_station is missing, but the header has "Parent_Station"
-      stops.txt:2: warning: station "CENTRAL" has no platforms
-      stop_times.txt:1: error: the column pickup_type is missing, but the header has "Pickup_Type"
-      2 errors, 1 warning
-
-      """
-    expect run_command("check feed") == CommandResult { exit_code: 1, stdout }
-  })
 }

@@ -5,19 +5,33 @@ import ./layout
 import ./problems { File }
 import ./samples { file_of, problems_with, sample, sample_lines }
 
-// Returns the sample feed's problems once the first row of `file` has this value. The column is
-// added if the sample doesn't have it.
-fn problems_of(file: File, column: Str, value: Str) -> List<Text> {
-  var rows = sample_lines(file).map(line => line.split(',').map(cell => copy cell))
-  if not rows[0].any(name => name == column) {
-    for at, edit row in rows {
-      row.push(if at == 0 { copy column } else { "" })
+// Returns the lines with `names` in place of `column`, or at the end if it's absent. Under each
+// name, `value_for` gives the value from the row's number and what it had in that column.
+fn rewrite_column(
+  lines: [Text],
+  column: Str,
+  names: [Text],
+  value_for: fn(Int, Str) -> Text,
+) -> List<Text> {
+  var rows = lines.map(line => line.split(',').map(cell => copy cell))
+  position = rows[0].find_where(name => name == column) else rows[0].size
+  for number, edit row in rows {
+    had = if position < row.size { row.remove(position) } else { "" }
+    for at, name in names {
+      row.insert(position + at, if number == 0 { copy name } else { value_for(number, had) })
     }
   }
 
-  at = rows[0].find_where(name => name == column) else panic("the column is there now")
-  rows[1][at] = value
-  problems_with(file, rows.map(row => row.join(",")))
+  rows.map(row => row.join(","))
+}
+
+// Returns the sample feed's problems once the first row of `file` has this value.
+fn problems_of(file: File, column: Str, value: Str) -> List<Text> {
+  lines = rewrite_column(sample_lines(file), column, [copy column], (number, had) => {
+    if number == 1 { value } else { had }
+  })
+
+  problems_with(file, lines)
 }
 
 // The values are separated by spaces. Each bad one has to be one error, which names it.
@@ -96,9 +110,7 @@ test "a required column has to be there, and has to have a value" {
   for column in required_columns(file).words() {
     expect problems_of(file, column, "").has("{file.file_name}:2: error: {column} is missing")
 
-    var lines = sample_lines(file)
-    lines[0] =
-      lines[0].split(',').map(name => if name == column { "other" } else { name }).join(",")
+    lines = rewrite_column(sample_lines(file), column, ["other"], (_, had) => had)
     expect problems_with(file, lines)
       == ["{file.file_name}:1: error: the column {column} is missing"]
   }
@@ -141,18 +153,9 @@ data Outcome { problems: List<Text>, timetable: Text? }
 fn outcome_with(file: File, column: Str, names: [Text], value: Str) -> Outcome {
   route: List<Text> = ["route_id,route_type,agency_id", "R,3,A"]
   lines = if file is :routes { route } else { sample_lines(file) }
-  var rows = lines.map(line => line.split(',').map(cell => copy cell))
-  position = rows[0].find_where(name => name == column)
-  for at, edit row in rows {
-    if position is some(found) { _ = row.remove(found) }
-    for name in names {
-      row.push(if at == 0 { copy name } else { copy value })
-    }
-  }
-
   var files = sample()
   files[:routes] = file_of(route)
-  files[file] = file_of(rows.map(row => row.join(",")))
+  files[file] = file_of(rewrite_column(lines, column, names, (_, _) => value))
   loaded = feed.read(files)
   Outcome {
     problems: loaded.problems.found.map(problem => problem.text()),

@@ -1,7 +1,7 @@
 // What `board` prints.
 import server/scenarios { CommandResult, remove_file, run_command, write_file }
 import ../main { with_night_owl }
-import ./edits { add_lines, keep_first_lines }
+import ./edits { add_lines, keep_first_lines, vary_calls_at_market }
 
 // As `with_night_owl`, but six trips leave MARKET in the small hours of every day.
 fn with_night_trips(scene: fn()) {
@@ -130,5 +130,25 @@ test "a board has the refusals, notes and exit codes of a timetable" with scenar
     outcome = run_command("board feed {id} 2027-01-15T00:00 2027-01-16T00:00")
     expect outcome.exit_code == listed.exit_code and outcome.stderr == listed.stderr
     expect outcome.stdout.is_empty() == (id != "MARKET")
+  })
+}
+
+test "a board has each call's own route name, destination and notes" with scenarios {
+  with_night_owl(() => {
+    vary_calls_at_market()
+    stdout = """
+      Market Street (MARKET), from Friday 2027-01-15 01:10 until Saturday 2027-01-16 00:00
+
+      Date        Clock          Route      To                     Trip     Service date  Time       Notes
+      2027-01-15  01:10:00 EST   Night Owl  Harbor                 owl      2027-01-14    25:10:00
+      2027-01-15  06:12:00 EST   10         Harbor via Mill        early    2027-01-15    06:12:00   phone for pickup
+      2027-01-15  ~17:12:30 EST  10         Central Station Bay 1  inbound  2027-01-15    ~17:12:30  after 17:00:00; before 17:25:00; on request
+      2027-01-15  23:50:00 EST   10         Harbor                 late     2027-01-15    23:50:00   approximate
+
+      4 departures
+
+      """
+    expect run_command("board feed MARKET 2027-01-15T01:10 2027-01-16T00:00")
+      == CommandResult { stdout }
   })
 }

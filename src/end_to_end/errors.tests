@@ -3,7 +3,7 @@ import server/scenarios { CommandResult, run_command, write_file }
 import ../main { may_be_wrong, sample_timetable, with_night_owl, with_tool }
 import ../problems { File }
 import ../samples { sample_lines, stop_times_header }
-import ./edits { add_lines, replace_in }
+import ./edits { add_lines, lines_of, replace_in }
 
 // A row that gives the sample feed one error, and leaves its timetable as it is.
 table faulty_row(file: File) -> (Str, Str) {
@@ -106,5 +106,25 @@ test "warnings alone exit with 0, and only check prints them" with scenarios {
     expect run_command("check feed") == CommandResult { stdout }
     expect run_command("departures feed S1 2027-01-15")
       == CommandResult { stdout: sample_timetable }
+  })
+}
+
+test "lines stay true past a stray quote, a byte-order mark, CR LF and a blank line"
+    with scenarios {
+  with_night_owl(() => {
+    replace_in("stops.txt", "Market Street", `"Market Street`)
+    replace_in("stops.txt", "Harbor,40.7300", `"Harbor, Pier 1",94.7300`)
+    replace_in("stop_times.txt", "24:05:00", "00:05:00")
+    var lines = lines_of("stop_times.txt")
+    lines.insert(10, "")
+    write_file("feed/stop_times.txt", "\u{feff}{lines.join("\r\n")}\r\n")
+    stdout = """
+      stops.txt:5: error: the row isn't valid CSV: a quote isn't closed
+      stops.txt:6: error: stop_lat "94.7300" isn't a latitude from -90 to 90
+      stop_times.txt:14: error: time runs backward: arrival_time 00:05:00 is before departure_time 23:50:00 on line 13
+      3 errors, 0 warnings
+
+      """
+    expect run_command("check feed") == CommandResult { exit_code: 1, stdout }
   })
 }

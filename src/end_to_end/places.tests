@@ -34,7 +34,7 @@ const chicago_note = "Times are in America/New_York, but this stop is in America
 
 test "a stop in another time zone keeps its times, under a line that says so" with scenarios {
   with_night_owl(() => {
-    add_column("stops.txt", "stop_timezone", by_id: [("MARKET", "America/Chicago")])
+    add_column("stops.txt", "stop_timezone", by_start: [("MARKET", "America/Chicago")])
     title = "Market Street (MARKET), service date Friday 2027-01-15\n"
     rest = """
 
@@ -54,7 +54,7 @@ test "a stop in another time zone keeps its times, under a line that says so" wi
 
 test "a platform is in its station's time zone, and not its own" with scenarios {
   with_night_owl(() => {
-    add_column("stops.txt", "stop_timezone", by_id: [
+    add_column("stops.txt", "stop_timezone", by_start: [
       ("CENTRAL", "America/Chicago"),
       ("C1", "America/Denver"),
     ])
@@ -77,7 +77,7 @@ test "a station with no platforms says so, and check warns of it" with scenarios
   with_night_owl(() => {
     replace_in("stops.txt", ",CENTRAL", ",")
     add_lines("stops.txt", ["E1,North Entrance,40.7503,-73.9903,2,CENTRAL"])
-    add_column("stops.txt", "stop_timezone", by_id: [("CENTRAL", "America/Chicago")])
+    add_column("stops.txt", "stop_timezone", by_start: [("CENTRAL", "America/Chicago")])
     stdout = """
       Central Station (CENTRAL), service date Friday 2027-01-15
       This station has no platforms in stops.txt.
@@ -105,5 +105,23 @@ test "a station has no platforms if parent_station has wrong capitals" with scen
 
       """
     expect run_command("check feed") == CommandResult { exit_code: 1, stdout }
+  })
+}
+
+test "a platform gets no line for its own time zone, or for another station's lack of platforms"
+    with scenarios {
+  with_night_owl(() => {
+    add_lines("stops.txt", ["DEPOT,Depot,40.7200,-74.0100,1,"])
+    add_column("stops.txt", "stop_timezone", by_start: [("C2", "America/Chicago")])
+    stdout = """
+      Central Station Bay 2 (C2), service date Friday 2027-01-15
+
+      Time      Clock            Route  To      Trip  Notes
+      25:00:00  01:00:00 +1 day  N1     Harbor  owl
+
+      1 departure
+
+      """
+    expect run_command("departures feed C2 2027-01-15") == CommandResult { stdout }
   })
 }

@@ -1,7 +1,7 @@
 // The first ten errors, the later backward times and the count that come with a page.
 import server/scenarios { CommandResult, run_command, write_file }
-import ../main { frequencies_note, may_be_wrong, page_commands, with_tool }
-import ./edits { add_lines }
+import ../main { frequencies_note, may_be_wrong, page_commands, with_night_owl, with_tool }
+import ./edits { add_lines, replace_in }
 
 const advice = "; run gtfs check to see them all\n"
 
@@ -11,10 +11,13 @@ fn add_broken_trip(count: Int) {
   add_lines("stop_times.txt", List.filled_by(count, n => "U,{n},GONE,09:00:00,09:00:00"))
 }
 
-// The errors for that trip's first `count` calls.
-fn unknown_stops(count: Int) -> Text {
+// The errors for `count` such calls in a row.
+fn unknown_stops(count: Int, first_line: Int = 4) -> Text {
   List
-    .filled_by(count, n => "stop_times.txt:{n + 4}: error: stop_id \"GONE\" isn't in stops.txt\n")
+    .filled_by(
+      count,
+      n => "stop_times.txt:{first_line + n}: error: stop_id \"GONE\" isn't in stops.txt\n",
+    )
     .join("")
 }
 
@@ -126,5 +129,36 @@ test "the errors that are printed and those left out add up to check's" (
     }
 
     expect run_command(each(page_commands)).stderr == "{kept.join("\n")}\n{note}{may_be_wrong}"
+  })
+}
+
+test "a call with bad times gets an estimate, after a shortened list with a backward time"
+    with scenarios {
+  with_night_owl(() => {
+    replace_in("stop_times.txt", "06:10:00,06:12:00", "6.10,6.12")
+    add_lines("stop_times.txt", List.filled_by(10, n => "holiday,10:30:00,10:30:00,GONE,{n + 4}"))
+    add_lines("stop_times.txt", ["holiday,10:20:00,10:20:00,HARBOR,14"])
+    stdout = """
+      Market Street (MARKET), service date Friday 2027-01-15
+
+      Time       Clock            Route  To               Trip     Notes
+      ~06:12:30  ~06:12:30        10     Harbor           early    after 06:00:00; before 06:25:00
+      ~17:12:30  ~17:12:30        10     Central Station  inbound  after 17:00:00; before 17:25:00
+      23:50:00   23:50:00         10     Harbor           late
+      25:10:00   01:10:00 +1 day  N1     Harbor           owl
+
+      4 departures
+
+      """
+    bad_times = """
+      stop_times.txt:6: error: arrival_time "6.10" isn't a time written as HH:MM:SS
+      stop_times.txt:6: error: departure_time "6.12" isn't a time written as HH:MM:SS
+
+      """
+    report = "stop_times.txt:27: error: time runs backward: "
+      + "arrival_time 10:20:00 is before departure_time 10:30:00 on line 26\n"
+    stderr = "{bad_times}{unknown_stops(8, first_line: 17)}{report}gtfs: 2 more errors{advice}{may_be_wrong}"
+    expect run_command("departures --estimate feed MARKET 2027-01-15")
+      == CommandResult { exit_code: 1, stdout, stderr }
   })
 }

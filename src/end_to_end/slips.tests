@@ -110,3 +110,32 @@ test "a required column with wrong capitals is just one error" with scenarios {
       == CommandResult { exit_code: 1, stdout: "{report}1 error, 0 warnings\n" }
   })
 }
+
+test "with several agencies, an ID column with wrong capitals is just one error" with scenarios {
+  with_night_owl(() => {
+    replace_in("agency.txt", "agency_id", "Agency_ID")
+    add_lines("agency.txt", ["FB,Ferry Board,https://ferry.example,America/New_York"])
+    stdout = """
+      agency.txt:1: error: the column agency_id is missing, but the header has "Agency_ID"
+      1 error, 0 warnings
+
+      """
+    expect run_command("check feed") == CommandResult { exit_code: 1, stdout }
+  })
+}
+
+test "a pattern with a bad date counts for removals, and a repeated row adds no date"
+    with scenarios {
+  with_night_owl(() => {
+    replace_in("calendar.txt", "20271231", "20271331")
+    add_lines("calendar_dates.txt", ["EXTRA,20270119,2", "EXTRA,20270119,1"])
+    stdout = """
+      calendar.txt:2: error: end_date "20271331" isn't a date written as YYYYMMDD
+      calendar_dates.txt:4: error: service_id "EXTRA" has no weekly pattern to remove 2027-01-19 from
+      calendar_dates.txt:5: error: service_id "EXTRA" already has an exception on 2027-01-19
+      3 errors, 0 warnings
+
+      """
+    expect run_command("check feed") == CommandResult { exit_code: 1, stdout }
+  })
+}

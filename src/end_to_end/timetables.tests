@@ -1,7 +1,7 @@
 // What `departures` prints.
 import server/scenarios { CommandResult, run_command }
 import ../main { with_night_owl }
-import ./edits { add_lines, keep_first_lines, write_lines }
+import ./edits { add_lines, keep_first_lines, replace_in, vary_calls_at_market, write_lines }
 
 test "an arrival is listed when it gets in, and a departure when it leaves" with scenarios {
   with_night_owl(() => {
@@ -66,5 +66,44 @@ test "--estimate shows estimates, and sorts by them as by the feed's own times" 
       """
     expect run_command("departures --estimate feed MARKET 2027-01-15") == CommandResult { stdout }
     expect run_command("departures feed MARKET 2027-01-15 --estimate") == CommandResult { stdout }
+  })
+}
+
+test "a timetable has each call's own route name, destination and notes" with scenarios {
+  with_night_owl(() => {
+    vary_calls_at_market()
+    stdout = """
+      Market Street (MARKET), service date Friday 2027-01-15
+
+      Time      Clock            Route      To                     Trip     Notes
+      06:12:00  06:12:00         10         Harbor via Mill        early    phone for pickup
+      untimed                    10         Central Station Bay 1  inbound  after 17:00:00; before 17:25:00; on request
+      23:50:00  23:50:00         10         Harbor                 late     approximate
+      25:10:00  01:10:00 +1 day  Night Owl  Harbor                 owl
+
+      4 departures
+
+      """
+    expect run_command("departures feed MARKET 20270115") == CommandResult { stdout }
+  })
+}
+
+test "a station's timetable names its platforms, and follows a clock change" with scenarios {
+  with_night_owl(() => {
+    add_lines("calendar_dates.txt", ["WEEKDAY,20270313,1"])
+    replace_in("stop_times.txt", ",25:", ",26:")
+    stdout = """
+      Central Station (CENTRAL), service date Saturday 2027-03-13
+
+      Time      Clock                Stop  Route  To               Trip     Notes
+      06:00:00  06:00:00             C1    10     Harbor           early
+      17:25:00  17:25:00             C1    10     Central Station  inbound  ends here
+      23:40:00  23:40:00             C1    10     Harbor           late
+      26:00:00  03:00:00 EDT +1 day  C2    N1     Harbor           owl
+
+      3 departures, and 1 arrival with no pickup
+
+      """
+    expect run_command("departures feed CENTRAL 2027-03-13") == CommandResult { stdout }
   })
 }

@@ -1,5 +1,6 @@
 // Reads and checks a whole feed.
 import system
+import time { Date }
 import zone { Zone }
 import ./agencies
 import ./calendar { Calendar }
@@ -25,6 +26,11 @@ pub data Feed {
 // There are trips, and each has at least two stop times.
 pub spec fn Feed.has_whole_trips(self) -> Bool {
   @trips.size > 0 and every trip in @trips { trip.calls.size >= 2 }
+}
+
+// None of the feed's trips runs on that service date.
+pub fn Feed.is_idle_on(self, date: Date) -> Bool {
+  not @trips.any(trip => @calendar.runs(trip.service_id, date))
 }
 
 // `names` lists the feed's folder, if it came from one.

@@ -6,8 +6,8 @@ import ./board { Entry }
 import ./calendar { day_names }
 import ./clock
 import ./feed { Feed }
+import ./places { Place }
 import ./service_time { format }
-import ./stops { Stop }
 import ./timetable { Visit, When }
 import ./trips { Pickup, Trip }
 import ./window { Window }
@@ -28,35 +28,14 @@ spec fn are_ids_for(ids: Set<Text>, feed: Feed, stop_id: Str) -> Bool {
   }
 }
 
-// A stop, or a station with all of its platforms. `cautions` are the lines under its title.
-data Place { title: Text, cautions: Text, is_station: Bool, stop_ids: Set<Text> }
-
-fn find_place(feed: Feed, stop_id: Str) -> Place? {
-  stop = try feed.stops.by_id.get(stop_id)
-  if stop.kind is some(:entrance | :node | :boarding_area) { return none }
-  is_station = stop.kind == :station
-  stop_ids = if is_station { feed.stops.with_children(stop_id) } else { Set.of([copy stop_id]) }
-  cautions = platforms_caution(feed, stop_id) + zone_caution(feed, stop)
-  Place { title: "{stop.name} ({stop_id})", cautions, is_station, stop_ids }
-}
-
-fn platforms_caution(feed: Feed, stop_id: Str) -> Text {
-  if not feed.stops.stations_without_platforms().has(stop_id) { return "" }
-  "This station has no platforms in stops.txt.\n"
-}
-
-fn zone_caution(feed: Feed, stop: Stop) -> Text {
-  shown_in = feed.zone?.name() else return ""
-  own = feed.stops.zone_name_of(stop) else return ""
-  if own == shown_in { "" } else { "Times are in {shown_in}, but this stop is in {own}.\n" }
-}
-
 // `period` ends the title.
-fn Place.heading(self, period: Str) -> Text { "{printable("{@title}, {period}")}\n{@cautions}" }
+fn heading_of(place: Place, period: Str) -> Text {
+  "{printable("{place.title}, {period}")}\n{place.subtitles}"
+}
 
 // Only a station's table keeps the column for the stop.
-fn Place.format_table(self, take rows: List<List<Text>>) -> Text {
-  if not @is_station {
+fn format_table(place: Place, take rows: List<List<Text>>) -> Text {
+  if not place.is_station {
     for edit cells in rows { _ = cells.remove(stop_column) }
   }
 
@@ -89,15 +68,15 @@ pub fn stop_timetable(
     day == date and if feed.zone is some(agency_zone) { identical(shown_in, agency_zone) }
   }
 
-  place = try find_place(feed, stop_id)
+  place = try places.find(feed, stop_id)
   visits = timetable.visits(feed.trips, feed.calendar, place.stop_ids, date, shows_estimates)
-  heading = place.heading("service date {with_weekday(date)}")
+  heading = heading_of(place, "service date {with_weekday(date)}")
   if visits.is_empty() { return "{heading}\n{why_empty(feed, date)}\n" }
 
   local = zone_of(feed)
   var rows: List<List<Text>> = [["Time", "Clock", "Stop", "Route", "To", "Trip", "Notes"]]
   for visit in visits { rows.push(row(feed, local, date, visit, shows_estimates)) }
-  "{heading}\n{place.format_table(rows)}\n{totals(feed, visits)}\n"
+  "{heading}\n{format_table(place, rows)}\n{totals(feed, visits)}\n"
 }
 
 // Returns none if the feed has no such stop or station.
@@ -116,12 +95,12 @@ pub fn stop_board(feed: Feed, stop_id: Str, window: Window) -> Text? {
       and end == clock.first_showing(shown_in, window.to)
   }
 
-  place = try find_place(feed, stop_id)
+  place = try places.find(feed, stop_id)
   local = zone_of(feed)
   from = clock.first_showing(local, window.from)
   to = clock.first_showing(local, window.to)
   entries = board.entries(feed.trips, feed.calendar, place.stop_ids, local, from, to)
-  heading = place.heading("from {day_and_time(window.from)} until {day_and_time(window.to)}")
+  heading = heading_of(place, "from {day_and_time(window.from)} until {day_and_time(window.to)}")
   "{heading}\n{board_table(feed, place, local, entries)}\n{idle_notes(feed, window)}"
 }
 
@@ -131,12 +110,12 @@ fn board_table(feed: Feed, place: Place, local: Zone, entries: [Entry]) -> Text 
     ["Date", "Clock", "Stop", "Route", "To", "Trip", "Service date", "Time", "Notes"],
   ]
   for entry in entries { rows.push(board_row(feed, local, entry)) }
-  "{place.format_table(rows)}\n{totals(feed, entries.map(entry => entry.visit))}"
+  "{format_table(place, rows)}\n{totals(feed, entries.map(entry => entry.visit))}"
 }
 
 fn idle_notes(feed: Feed, window: Window) -> Text {
   window.dates()
-    .filter(date => is_idle(feed, date))
+    .filter(date => feed.is_idle_on(date))
     .map(date => "None of the feed's trips runs on service date {date}.\n")
     .join("")
 }
@@ -153,12 +132,8 @@ fn with_weekday(date: Date) -> Text {
 // Makes text safe for a terminal in the same way as the table's cells.
 fn printable(take text: Text) -> Text { unicode.format_table([[text]], []).trim_suffix("\n") }
 
-fn is_idle(feed: Feed, date: Date) -> Bool {
-  not feed.trips.any(trip => feed.calendar.runs(trip.service_id, date))
-}
-
 fn why_empty(feed: Feed, date: Date) -> Str {
-  if not is_idle(feed, date) { return "No departures." }
+  if not feed.is_idle_on(date) { return "No departures." }
   "No departures. None of the feed's trips runs on this date."
 }
 

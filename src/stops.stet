@@ -22,7 +22,7 @@ table parent_kind(kind: Kind) -> Kind? {
 
 // `kind` is none if location_type is bad, and `zone_name` if stop_timezone is empty or bad.
 pub data Stop { line: Int, name: Text, kind: Kind?, parent_id: Text, zone_name: Text? }
-pub data Stops { ids: Ids, by_id: Map<Text, Stop> }
+pub data Stops { ids: Ids, by_id: Map<Text, Stop>, stations_without_platforms: Set<Text> }
 
 const optional_columns: [Str] = [
   "stop_name",
@@ -37,23 +37,25 @@ const optional_columns: [Str] = [
 
 pub fn read(contents: [u8]?, edit problems: Problems) -> Stops {
   var sheet = Sheet.open(:stops, contents, ["stop_id"], optional_columns)
-  var stops = Stops { ids: Ids("stops.txt", sheet.has_column("stop_id")), by_id: Map() }
+  var ids = Ids("stops.txt", sheet.has_column("stop_id")), by_id = Map<Text, Stop>()
   var children = List<Stop>()
   while sheet.next() {
-    new_id = stops.ids.define(edit sheet, "stop_id")
+    new_id = ids.define(edit sheet, "stop_id")
     stop = read_stop(edit sheet)
     if not stop.parent_id.is_empty() { children.push(stop) }
-    if new_id is some(id) { stops.by_id[id] = stop }
+    if new_id is some(id) { by_id[id] = stop }
   }
 
   problems.add_all(sheet.problems)
+  stations_without_platforms = find_stations_without_platforms(by_id)
+  stops = Stops { ids, by_id, stations_without_platforms }
 
   // A parent may come later in the file than its child.
   for child in children {
     if stops.parent_problem(child) is some(message) { problems.error(:stops, child.line, message) }
   }
 
-  for id in stops.stations_without_platforms() {
+  for id in stops.stations_without_platforms {
     problems.warn(:stops, stops.by_id[id].line, "station \"{id}\" has no platforms")
   }
 
@@ -102,13 +104,13 @@ fn Stops.parent_problem(self, child: Stop) -> Text? {
 
 // Nothing but entrances and generic nodes is inside these. Any other child is a platform, or has
 // had an error of its own.
-pub fn Stops.stations_without_platforms(self) -> Set<Text> {
+fn find_stations_without_platforms(by_id: Map<Text, Stop>) -> Set<Text> {
   var found = Set<Text>()
-  for id, stop in @by_id {
+  for id, stop in by_id {
     if stop.kind == :station { found.add(id) }
   }
 
-  for _, stop in @by_id {
+  for _, stop in by_id {
     if stop.kind is not some(:entrance | :node) { _ = found.swap_remove(stop.parent_id) }
   }
 

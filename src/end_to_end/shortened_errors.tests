@@ -157,7 +157,8 @@ test "a call with bad times gets an estimate, after a shortened list with a back
       """
     report = "stop_times.txt:27: error: time runs backward: "
       + "arrival_time 10:20:00 is before departure_time 10:30:00 on line 26\n"
-    stderr = "{bad_times}{unknown_stops(8, first_line: 17)}{report}gtfs: 2 more errors{advice}{may_be_wrong}"
+    errors = bad_times + unknown_stops(8, first_line: 17) + report
+    stderr = "{errors}gtfs: 2 more errors{advice}{may_be_wrong}"
     expect run_command("departures --estimate feed MARKET 2027-01-15")
       == CommandResult { exit_code: 1, stdout, stderr }
   })

@@ -6,13 +6,11 @@ import ./board { Entry }
 import ./calendar { day_names }
 import ./clock
 import ./feed { Feed }
+import ./listing { Listing, Times }
 import ./places { Place }
 import ./service_time { format }
 import ./timetable { Visit, When }
-import ./trips { Pickup, Trip }
 import ./window { Window }
-
-const stop_column = 2
 
 // Only a place that trips may call at, or a station, is ever said to have departures or none.
 spec fn is_listable(feed: Feed, stop_id: Str) -> Bool {
@@ -27,23 +25,6 @@ spec fn are_ids_for(ids: Set<Text>, feed: Feed, stop_id: Str) -> Bool {
         or (feed.stops.by_id.get(stop_id)?.kind == :station and feed.stops.is_inside(id, stop_id)))
   }
 }
-
-// `period` ends the title.
-fn heading_of(place: Place, period: Str) -> Text {
-  "{printable("{place.title}, {period}")}\n{place.subtitles}"
-}
-
-// Only a station's table keeps the column for the stop.
-fn format_table(place: Place, take rows: List<List<Text>>) -> Text {
-  if not place.is_station {
-    for edit cells in rows { _ = cells.remove(stop_column) }
-  }
-
-  unicode.format_table(rows, [])
-}
-
-// A feed with no valid zone has had an error for that. UTC gives clock times with no changes.
-fn zone_of(feed: Feed) -> Zone { feed.zone else Zone.new_utc() }
 
 // Returns none if the feed has no such stop or station.
 pub fn stop_timetable(
@@ -71,12 +52,41 @@ pub fn stop_timetable(
   place = try places.find(feed, stop_id)
   visits = timetable.visits(feed.trips, feed.calendar, place.stop_ids, date, shows_estimates)
   heading = heading_of(place, "service date {with_weekday(date)}")
-  if visits.is_empty() { return "{heading}\n{why_empty(feed, date)}\n" }
+  "{heading}\n{timetable_table(feed, place, date, visits, shows_estimates)}\n"
+}
 
+fn timetable_table(
+  feed: Feed,
+  place: Place,
+  date: Date,
+  visits: [Visit],
+  shows_estimates: Bool,
+) -> Text {
+  if visits.is_empty() { return why_empty(feed, date) }
   local = zone_of(feed)
-  var rows: List<List<Text>> = [["Time", "Clock", "Stop", "Route", "To", "Trip", "Notes"]]
-  for visit in visits { rows.push(row(feed, local, date, visit, shows_estimates)) }
-  "{heading}\n{format_table(place, rows)}\n{totals(feed, visits)}\n"
+  var listing = Listing(place, [:time, :clock, :stop, :route, :to, :trip, :notes])
+  for visit in visits {
+    listing.add(feed, visit, timetable_times(local, date, visit.when, shows_estimates))
+  }
+
+  listing.text()
+}
+
+fn why_empty(feed: Feed, date: Date) -> Str {
+  if not feed.is_idle_on(date) { return "No departures." }
+  "No departures. None of the feed's trips runs on this date."
+}
+
+fn timetable_times(local: Zone, date: Date, when: When, shows_estimates: Bool) -> Times {
+  // Time and Clock have ~ exactly when they show an estimate.
+  spec is_estimate = shows_estimates and when is :between(_, _, _)
+  claim result.time.starts_with("~") == is_estimate and result.clock.starts_with("~") == is_estimate
+
+  if not shows_estimates and when is not :at(_) { return Times { time: "untimed", clock: "" } }
+  Times {
+    time: marked(when, format(when.time())),
+    clock: marked(when, clock.text(local, date, when.time())),
+  }
 }
 
 // Returns none if the feed has no such stop or station.
@@ -106,11 +116,25 @@ pub fn stop_board(feed: Feed, stop_id: Str, window: Window) -> Text? {
 
 fn board_table(feed: Feed, place: Place, local: Zone, entries: [Entry]) -> Text {
   if entries.is_empty() { return "No departures." }
-  var rows: List<List<Text>> = [
-    ["Date", "Clock", "Stop", "Route", "To", "Trip", "Service date", "Time", "Notes"],
-  ]
-  for entry in entries { rows.push(board_row(feed, local, entry)) }
-  "{format_table(place, rows)}\n{totals(feed, entries.map(entry => entry.visit))}"
+  var listing =
+    Listing(place, [:date, :clock, :stop, :route, :to, :trip, :service_date, :time, :notes])
+  for entry in entries { listing.add(feed, entry.visit, board_times(local, entry)) }
+  listing.text()
+}
+
+fn board_times(local: Zone, entry: Entry) -> Times {
+  // Time and Clock have ~ exactly when they show an estimate.
+  spec is_estimate = entry.visit.when is :between(_, _, _)
+  claim result.time.starts_with("~") == is_estimate and result.clock.starts_with("~") == is_estimate
+
+  when = entry.visit.when
+  (date, shown) = clock.date_and_time(local, entry.moment)
+  Times {
+    time: marked(when, format(when.time())),
+    clock: marked(when, shown),
+    date: "{date}",
+    service_date: "{entry.date}",
+  }
 }
 
 fn idle_notes(feed: Feed, window: Window) -> Text {
@@ -118,6 +142,21 @@ fn idle_notes(feed: Feed, window: Window) -> Text {
     .filter(date => feed.is_idle_on(date))
     .map(date => "None of the feed's trips runs on service date {date}.\n")
     .join("")
+}
+
+// `period` ends the title.
+fn heading_of(place: Place, period: Str) -> Text {
+  "{printable("{place.title}, {period}")}\n{place.subtitles}"
+}
+
+// A feed with no valid zone has had an error for that. UTC gives clock times with no changes.
+fn zone_of(feed: Feed) -> Zone { feed.zone else Zone.new_utc() }
+
+fn marked(when: When, take time: Text) -> Text {
+  match when {
+    :at(_) => time
+    :between(_, _, _) => "~{time}"
+  }
 }
 
 fn day_and_time(wall: LocalTime) -> Text {
@@ -131,103 +170,3 @@ fn with_weekday(date: Date) -> Text {
 
 // Makes text safe for a terminal in the same way as the table's cells.
 fn printable(take text: Text) -> Text { unicode.format_table([[text]], []).trim_suffix("\n") }
-
-fn why_empty(feed: Feed, date: Date) -> Str {
-  if not feed.is_idle_on(date) { return "No departures." }
-  "No departures. None of the feed's trips runs on this date."
-}
-
-fn row(feed: Feed, local: Zone, date: Date, visit: Visit, shows_estimates: Bool) -> List<Text> {
-  // Time and Clock have ~ exactly when they show an estimate.
-  spec is_estimate = shows_estimates and visit.when is :between(_, _, _)
-  claim result[0].starts_with("~") == is_estimate and result[1].starts_with("~") == is_estimate
-
-  trip = feed.trips[visit.trip]
-  when = visit.when
-  has_time = shows_estimates or when is :at(_)
-  [
-    if has_time { marked(when, format(when.time())) } else { "untimed" },
-    if has_time { marked(when, clock.text(local, date, when.time())) } else { "" },
-    trip.calls[visit.call].stop_id,
-    route_name(feed, trip),
-    destination(feed, visit),
-    trip.id,
-    notes(feed, visit).join("; "),
-  ]
-}
-
-fn board_row(feed: Feed, local: Zone, entry: Entry) -> List<Text> {
-  // Clock and Time have ~ exactly when they show an estimate.
-  spec is_estimate = entry.visit.when is :between(_, _, _)
-  claim result[1].starts_with("~") == is_estimate and result[7].starts_with("~") == is_estimate
-
-  visit = entry.visit
-  trip = feed.trips[visit.trip]
-  (date, time) = clock.date_and_time(local, entry.moment)
-  [
-    "{date}",
-    marked(visit.when, time),
-    trip.calls[visit.call].stop_id,
-    route_name(feed, trip),
-    destination(feed, visit),
-    trip.id,
-    "{entry.date}",
-    marked(visit.when, format(visit.when.time())),
-    notes(feed, visit).join("; "),
-  ]
-}
-
-fn marked(when: When, take time: Text) -> Text {
-  match when {
-    :at(_) => time
-    :between(_, _, _) => "~{time}"
-  }
-}
-
-fn route_name(feed: Feed, trip: Trip) -> Text {
-  feed.routes.names.get(trip.route_id) else trip.route_id
-}
-
-fn destination(feed: Feed, visit: Visit) -> Text {
-  trip = feed.trips[visit.trip]
-  own_headsign = trip.calls[visit.call].headsign
-  if not own_headsign.is_empty() { return own_headsign }
-  if not trip.headsign.is_empty() { return trip.headsign }
-  last_id = trip.calls[trip.calls.size - 1].stop_id
-  feed.stops.by_id.get(last_id)?.name else last_id
-}
-
-fn notes(feed: Feed, visit: Visit) -> List<Text> {
-  trip = feed.trips[visit.trip]
-  call = trip.calls[visit.call]
-  var found = List<Text>()
-  match visit.when {
-    :at(_) => if call.is_approximate { found.push("approximate") }
-    :between(earlier, later, _) => {
-      if earlier is some(time) { found.push("after {format(time)}") }
-      if later is some(time) { found.push("before {format(time)}") }
-    }
-  }
-
-  if trip.ends_at(visit.call) {
-    found.push("ends here")
-  } else if pickup_note(call.pickup) is some(note) {
-    found.push(note)
-  }
-
-  found
-}
-
-table pickup_note(pickup: Pickup) -> Str? {
-  :regular      => none
-  :not_offered  => "no pickup"
-  :phone_agency => "phone for pickup"
-  :ask_driver   => "on request"
-}
-
-fn totals(feed: Feed, visits: [Visit]) -> Text {
-  count = visits.count(visit => not feed.trips[visit.trip].is_arrival(visit.call))
-  departures = count.with_noun("departure", "departures")
-  if count == visits.size { return departures }
-  "{departures}, and {(visits.size - count).with_noun("arrival", "arrivals")} with no pickup"
-}

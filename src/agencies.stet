@@ -12,7 +12,7 @@ pub data Agencies { ids: Ids, count: Int, zone: Zone? }
 const required_columns: [Str] = ["agency_name", "agency_url", "agency_timezone"]
 
 pub fn read(contents: [u8]?, edit problems: Problems) -> Agencies {
-  var sheet = Sheet.open(:agency, contents, required_columns, ["agency_id"])
+  var sheet = Sheet.open(:agency, contents, required_columns, check_capitals_of: ["agency_id"])
   var agencies = Agencies { ids: Ids("agency.txt", sheet.has_header()), count: 0, zone: none }
   var lines_without_id = List<Int>()
   header_line = sheet.line
@@ -34,7 +34,8 @@ pub fn read(contents: [u8]?, edit problems: Problems) -> Agencies {
   }
 
   if agencies.count > 1 and not sheet.has_column("agency_id") {
-    if sheet.wrong_capitals_problem("agency_id") is none {
+    // The sheet has already reported wrong capitals, and one error is enough for the column.
+    if not sheet.has_wrong_capitals("agency_id") {
       message = "the column agency_id is missing, and the feed has several agencies"
       problems.error(:agency, header_line, message)
     }

@@ -163,7 +163,8 @@ fn outcome_with(file: File, column: Str, names: [Text], value: Str) -> Outcome {
   }
 }
 
-// No list says which columns are read. One is if its values can change what the program prints.
+// This keeps each reader's `check_capitals_of` in step with what it reads. It takes a column to be
+// read if its values can change what the program prints.
 test "wrong capitals are one error in each column that's read, and change nothing else" {
   file = each(File.all)
   for column in gtfs_columns(file) {

@@ -8,7 +8,7 @@ import ./sheet { Sheet }
 // `names` has the name to show for each route_id, if the route has one.
 pub data Routes { ids: Ids, names: Map<Text, Text> }
 
-const optional_columns: [Str] = [
+const other_columns_read: [Str] = [
   "route_short_name",
   "route_long_name",
   "agency_id",
@@ -19,7 +19,8 @@ const optional_columns: [Str] = [
 ]
 
 pub fn read(contents: [u8]?, agencies: Agencies, edit problems: Problems) -> Routes {
-  var sheet = Sheet.open(:routes, contents, ["route_id", "route_type"], optional_columns)
+  var sheet =
+    Sheet.open(:routes, contents, ["route_id", "route_type"], check_capitals_of: other_columns_read)
   var routes = Routes { ids: Ids("routes.txt", sheet.has_column("route_id")), names: Map() }
   while sheet.next() {
     new_id = routes.ids.define(edit sheet, "route_id")

@@ -37,12 +37,13 @@ spec fn Sheet.has_all(self, required_columns: [Str]) -> Bool {
 }
 
 // Reads the header. A file that's absent, or has no usable header, has no rows.
-// `optional_columns` are all the others that the caller reads.
+// `check_capitals_of` has to list all the other columns that the caller reads, since the header is
+// checked before any row is read, and even if there are none.
 pub fn Sheet.open(
   file: File,
   contents: [u8]?,
   required_columns: [Str],
-  optional_columns: [Str] = [],
+  check_capitals_of: [Str] = [],
 ) -> Sheet {
   claim contents is none or result.problems.has_error() or result.has_all(required_columns)
 
@@ -57,17 +58,15 @@ pub fn Sheet.open(
   match header {
     :row => {
       sheet.check_line_breaks()
-      sheet.use_header(required_columns)
+      sheet.use_header(required_columns, check_capitals_of)
     }
     :invalid(reason) => {
       sheet.error("the header isn't valid CSV: {reason.message()}")
-      if sheet.is_legible_header(required_columns) { sheet.use_header(required_columns) }
+      if sheet.is_legible_header(required_columns) {
+        sheet.use_header(required_columns, check_capitals_of)
+      }
     }
     :need_input => sheet.problems.error(file, none, "the file is empty")
-  }
-
-  for column in optional_columns {
-    if sheet.wrong_capitals_problem(column) is some(message) { sheet.error(message) }
   }
 
   sheet
@@ -80,7 +79,7 @@ fn Sheet.is_legible_header(self, required_columns: [Str]) -> Bool {
     and not @cells.any(cell => cell.has('\r'))
 }
 
-fn Sheet.use_header(edit self, required_columns: [Str]) {
+fn Sheet.use_header(edit self, required_columns: [Str], other_columns: [Str]) {
   proved require @missing_columns.is_empty()
   claim @problems.has_error() or @has_all(required_columns)
   claim @problems.includes(old @problems)
@@ -90,8 +89,6 @@ fn Sheet.use_header(edit self, required_columns: [Str]) {
 
   var seen = Set<Text>()
   for column in copy @columns {
-    invariant every name in seen { @has_column(name) }
-
     if seen.has(column) and not column.is_empty() { @error("the column {column} is repeated") }
     seen.add(column)
   }
@@ -99,17 +96,31 @@ fn Sheet.use_header(edit self, required_columns: [Str]) {
   for at, column in required_columns {
     invariant @problems.has_error() or @has_all(required_columns[..at])
 
-    if seen.has(column) { continue }
-    @error(@wrong_capitals_problem(column) else "the column {column} is missing")
-    @missing_columns.push(column)
+    @check_column(column, is_required: true)
   }
+
+  for column in other_columns { @check_column(column, is_required: false) }
 }
 
-// Returns what to report if the header has this column only with other capitals.
-pub fn Sheet.wrong_capitals_problem(self, column: Str) -> Text? {
-  if @has_column(column) { return none }
-  alike = try @columns.first_where(name => name.equals_no_case_ascii(column))
-  "the column {column} is missing, but the header has \"{alike}\""
+// A column gets one error at most. Wrong capitals are one even if the file could do without it.
+fn Sheet.check_column(edit self, column: Str, is_required: Bool) {
+  if @has_column(column) { return }
+  if @name_with_wrong_capitals(column) is some(name) {
+    @error("the column {column} is missing, but the header has \"{name}\"")
+  } else if is_required {
+    @error("the column {column} is missing")
+  }
+
+  if is_required { @missing_columns.push(column) }
+}
+
+// Returns the first name in the header that differs from the column's only in its ASCII capitals.
+fn Sheet.name_with_wrong_capitals(self, column: Str) -> Text? {
+  @columns.first_where(name => name != column and name.equals_no_case_ascii(column))
+}
+
+pub fn Sheet.has_wrong_capitals(self, column: Str) -> Bool {
+  @name_with_wrong_capitals(column) is not none
 }
 
 // Moves to the next row, or returns false at the end. A damaged row is reported and then read as

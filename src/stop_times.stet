@@ -16,7 +16,7 @@ const required_columns: [Str] = [
   "departure_time",
 ]
 
-const optional_columns: [Str] = [
+const other_columns_read: [Str] = [
   "timepoint",
   "pickup_type",
   "drop_off_type",
@@ -37,7 +37,8 @@ pub fn read(contents: [u8]?, stops: Stops, edit trips: Trips, edit problems: Pro
   claim before assemble_trips(_, _, _) { last Sheet.next returned false }
   claim assemble_trips called
 
-  var sheet = Sheet.open(:stop_times, contents, required_columns, optional_columns)
+  var sheet =
+    Sheet.open(:stop_times, contents, required_columns, check_capitals_of: other_columns_read)
   var grouping = Grouping()
   while sheet.next() {
     trips.ids.check_reference(edit sheet, "trip_id")

@@ -24,7 +24,7 @@ table parent_kind(kind: Kind) -> Kind? {
 pub data Stop { line: Int, name: Text, kind: Kind?, parent_id: Text, zone_name: Text? }
 pub data Stops { ids: Ids, by_id: Map<Text, Stop>, stations_without_platforms: Set<Text> }
 
-const optional_columns: [Str] = [
+const other_columns_read: [Str] = [
   "stop_name",
   "stop_lat",
   "stop_lon",
@@ -36,7 +36,7 @@ const optional_columns: [Str] = [
 ]
 
 pub fn read(contents: [u8]?, edit problems: Problems) -> Stops {
-  var sheet = Sheet.open(:stops, contents, ["stop_id"], optional_columns)
+  var sheet = Sheet.open(:stops, contents, ["stop_id"], check_capitals_of: other_columns_read)
   var ids = Ids("stops.txt", sheet.has_column("stop_id")), by_id = Map<Text, Stop>()
   var children = List<Stop>()
   while sheet.next() {

@@ -51,7 +51,9 @@ pub spec fn has_unique_ids(trips: [Trip]) -> Bool {
   }
 }
 
-const optional_columns: [Str] = [
+const required_columns: [Str] = ["route_id", "service_id", "trip_id"]
+
+const other_columns_read: [Str] = [
   "trip_headsign",
   "direction_id",
   "wheelchair_accessible",
@@ -64,7 +66,7 @@ pub fn read(contents: [u8]?, route_ids: Ids, service_ids: Ids, edit problems: Pr
   claim contents is none or result.list.size > 0 or problems.has_error()
   claim problems.includes(old problems)
 
-  var sheet = Sheet.open(:trips, contents, ["route_id", "service_id", "trip_id"], optional_columns)
+  var sheet = Sheet.open(:trips, contents, required_columns, check_capitals_of: other_columns_read)
   var trips = Trips { ids: Ids("trips.txt", sheet.has_column("trip_id")), list: [] }
   var has_rows = false
   while sheet.next() {

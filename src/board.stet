@@ -75,7 +75,7 @@ pub fn entries(
   }
 
   days = days_near(local, from, to)
-  visits = timetable.visits_on_any_date(trips, stop_ids)
+  visits = timetable.visits_where(trips, stop_ids, _ => true)
   var found = List<Entry>()
   for v, visit in visits {
     invariant every entry in found { query.allows(entry) }

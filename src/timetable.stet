@@ -105,28 +105,7 @@ pub fn visits(
     }
   }
 
-  var found = List<Visit>()
-  for t, trip in trips {
-    if not calendar.runs(trip.service_id, date) { continue }
-    whens = timings(trip)
-    for c, call in trip.calls {
-      invariant every visit in found {
-        (visit.trip < t or (visit.trip == t and visit.call < c))
-          and belongs(visit, trips, calendar, stop_ids, date)
-      }
-
-      invariant every u in 0..=t {
-        every d in 0..trips[u].calls.size {
-          if (u < t or d < c) and is_served(trips[u], d, calendar, stop_ids, date) {
-            times_listed(found, u, d) == 1
-          }
-        }
-      }
-
-      if stop_ids.has(call.stop_id) { found.push(Visit { trip: t, call: c, when: whens[c] }) }
-    }
-  }
-
+  found = visits_where(trips, stop_ids, trip => calendar.runs(trip.service_id, date))
   found.sorted_by(visit => if uses_estimates { visit.when.time() } else { rank(visit.when) })
 }
 
@@ -138,22 +117,31 @@ pub spec fn is_at(visit: Visit, trips: [Trip], stop_ids: Set<Text>) -> Bool {
     and visit.when.time() == time_of(trips[visit.trip], visit.call)
 }
 
-// Returns each call at these stops, whatever dates its trip runs on.
-pub fn visits_on_any_date(trips: [Trip], stop_ids: Set<Text>) -> List<Visit> {
+// Returns each call that the wanted trips make at these stops, in the order of trips.txt.
+pub fn visits_where(
+  trips: [Trip],
+  stop_ids: Set<Text>,
+  is_wanted: pure fn(Trip) -> Bool,
+) -> List<Visit> {
   claim every t, trip in trips {
     every c, call in trip.calls {
-      if stop_ids.has(call.stop_id) { times_listed(result, t, c) == 1 }
+      if is_wanted(trip) and stop_ids.has(call.stop_id) { times_listed(result, t, c) == 1 }
     }
   }
 
-  claim every visit in result { is_at(visit, trips, stop_ids) }
+  claim every visit in result {
+    is_at(visit, trips, stop_ids) and is_wanted(trips[visit.trip])
+  }
 
   var found = List<Visit>()
   for t, trip in trips {
+    if not is_wanted(trip) { continue }
     whens = timings(trip)
     for c, call in trip.calls {
       invariant every visit in found {
-        (visit.trip < t or (visit.trip == t and visit.call < c)) and is_at(visit, trips, stop_ids)
+        (visit.trip < t or (visit.trip == t and visit.call < c))
+          and is_at(visit, trips, stop_ids)
+          and is_wanted(trips[visit.trip])
       }
 
       if stop_ids.has(call.stop_id) { found.push(Visit { trip: t, call: c, when: whens[c] }) }

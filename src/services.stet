@@ -9,12 +9,10 @@ pub data ExceptionRow { service_id: Text, date: Date, exception: Exception }
 // `patterns` and `exceptions` are all that was added, in the files' order.
 pub type Services {
   by_id: Map<Text, Service> = Map(),
-  ids_with_pattern: Set<Text> = Set(),
-  ids_with_added_date: Set<Text> = Set(),
   pub readonly patterns: ProofOnly<List<PatternRow>> = proof_only([]),
   pub readonly exceptions: ProofOnly<List<ExceptionRow>> = proof_only([]),
 }
-  claim every id: Text { @by_id.get(id)?.weekly == first_pattern(@patterns, id) }
+  claim every id: Text { @by_id.get(id)?.weekly() == first_pattern(@patterns, id) }
   claim every id: Text {
     every date: Date {
       @by_id.get(id)?.exceptions.get(date) == first_exception(@exceptions, id, date)
@@ -51,8 +49,8 @@ pub fn Services.add_pattern(edit self, service_id: Str, weekly: Weekly?) {
   claim @exceptions == old @exceptions
 
   @patterns = proof_only(@patterns + [PatternRow { service_id, weekly }])
-  @ids_with_pattern.add(service_id)
-  if not @by_id.has(service_id) { @by_id[service_id] = Service(weekly) }
+  if @by_id.has(service_id) { return }
+  @by_id[service_id] = Service(if weekly is some(usable) { :weekly(usable) } else { :unusable })
 }
 
 // Returns false if the service already has an exception on that date, which then stays.
@@ -67,16 +65,15 @@ pub fn Services.add_exception(
   claim result == (first_exception(old @exceptions, service_id, date) is none)
 
   @exceptions = proof_only(@exceptions + [ExceptionRow { service_id, date, exception }])
-  is_new = @by_id.get_or_insert(service_id, Service(none)).add_exception(date, exception)
-  if is_new and exception is :added { @ids_with_added_date.add(service_id) }
-  is_new
+  @by_id.get_or_insert(service_id, Service(:absent)).add_exception(date, exception)
 }
 
-// A pattern with a bad date counts.
-pub fn Services.has_pattern(self, service_id: Str) -> Bool { @ids_with_pattern.has(service_id) }
+pub fn Services.has_pattern(self, service_id: Str) -> Bool {
+  @by_id.get(service_id)?.pattern is some(:weekly(_) | :unusable)
+}
 
 pub fn Services.has_added_date(self, service_id: Str) -> Bool {
-  @ids_with_added_date.has(service_id)
+  @by_id.get(service_id)?.has_added_date else false
 }
 
 pub fn Services.runs(self, service_id: Str, date: Date) -> Bool {

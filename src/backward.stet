@@ -37,6 +37,7 @@ spec fn steps_back(earlier: [Call], call: Call) -> Bool {
     or is_backward(call.arrival, call.departure)
 }
 
+// There's an error for a backward time on that line of stop_times.txt.
 pub spec fn is_reported(problems: Problems, line: Int) -> Bool {
   any problem in problems.found {
     problem.file is :stop_times
@@ -121,6 +122,8 @@ fn describe(last: Stamp, next: Stamp) -> Text {
 
 // Returns whether `check` made this problem. No other message starts with these words, or with a
 // value from the feed.
-pub fn is_report(problem: Problem) -> Bool { problem.message.starts_with("time runs backward") }
+pub fn is_step_back_error(problem: Problem) -> Bool {
+  problem.message.starts_with("time runs backward")
+}
 
 fn Stamp.text(self) -> Text { "{@column.name} {format(@time)}" }

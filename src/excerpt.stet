@@ -29,7 +29,7 @@ pub fn of(found: [Problem]) -> Excerpt {
     invariant errors.size + left_out == errors_in(found[..at]).size
 
     if problem.severity is not :error { continue }
-    if errors.size < first_errors or backward.is_report(problem) {
+    if errors.size < first_errors or backward.is_step_back_error(problem) {
       errors.push(problem)
     } else {
       left_out += 1

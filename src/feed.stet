@@ -4,7 +4,7 @@ import time { Date }
 import zone { Zone }
 import ./agencies
 import ./calendar { Calendar }
-import ./left_out
+import ./file_names
 import ./problems { File, Problems }
 import ./routes { Routes }
 import ./stop_times
@@ -43,15 +43,15 @@ pub fn read(files: Files, names: [Text] = []) -> Feed {
   all_agencies = agencies.read(files.get(:agency), edit problems)
   all_stops = stops.read(files.get(:stops), edit problems)
   all_routes = routes.read(files.get(:routes), all_agencies, edit problems)
-  services = calendar.read(files.get(:calendar), files.get(:calendar_dates), edit problems)
-  var all_trips = trips.read(files.get(:trips), all_routes.ids, services.ids, edit problems)
+  whole_calendar = calendar.read(files.get(:calendar), files.get(:calendar_dates), edit problems)
+  var all_trips = trips.read(files.get(:trips), all_routes.ids, whole_calendar.ids, edit problems)
   stop_times.read(files.get(:stop_times), all_stops, edit all_trips, edit problems)
   problems.sort()
   Feed {
     zone: all_agencies.zone,
     stops: all_stops,
     routes: all_routes,
-    calendar: services,
+    calendar: whole_calendar,
     trips: all_trips.list,
     problems,
   }
@@ -81,7 +81,7 @@ fn check_presence(files: Files, names: [Text], edit problems: Problems) {
 fn report_misnamed(file: File, names: [Text], edit problems: Problems) {
   claim problems.includes(old problems)
 
-  alike = names.filter(name => left_out.looks_like(name, file.file_name))
+  alike = names.filter(name => file_names.looks_like(name, file.file_name))
   for name in alike.sorted_by(name => system.raw_name_bytes(name)) {
     problems.error(file, none, "the file is missing, but the folder has \"{name}\"")
   }

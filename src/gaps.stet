@@ -3,6 +3,7 @@ import ./backward { runs_forward }
 import ./service_time { ServiceTime }
 import ./trips { Call }
 
+// Neither time is usable, whether it was empty or bad.
 pub spec fn is_untimed(call: Call) -> Bool { call.arrival is none and call.departure is none }
 
 // The position of the nearest timed call before `at`, or -1.

@@ -7,7 +7,7 @@ import ./calendar
 import ./excerpt
 import ./feed { Feed, Files }
 import ./layout
-import ./left_out
+import ./file_names
 import ./problems { File, Problems }
 import ./window
 
@@ -58,7 +58,7 @@ fn check(folder: Path) -> u8 {
   loaded = feed.read(read_files(folder, names), names)
   io.with_stdout(add => {
     for problem in loaded.problems.found { add("{problem.text()}\n") }
-    if left_out.unread_files_note(names) is some(note) { add("{note}\n") }
+    if file_names.unread_files_note(names) is some(note) { add("{note}\n") }
     add("{loaded.problems.summary()}\n")
   })
 
@@ -111,15 +111,15 @@ fn print_errors(problems: Problems) {
   if chosen.left_out_note() is some(note) { print_to_stderr(note) }
 }
 
-fn why_no_timetable(feed: Feed, stop_id: Str) -> LogLine {
+fn why_refused(feed: Feed, stop_id: Str) -> LogLine {
   place = feed.stops.by_id.get(stop_id) else return "gtfs: stops.txt has no stop_id {stop_id}"
   if place.parent_id.is_empty() { return "gtfs: {stop_id} isn't a stop or a station" }
   "gtfs: {stop_id} isn't a stop or a station; try its parent_station {place.parent_id}"
 }
 
-// `lay_out` returns none if it refuses the stop.
-fn print_timetable(folder: Path, stop_id: Str, lay_out: pure fn(Feed) -> Text?) -> u8 {
-  // No timetable is printed until the list of the feed's errors has been.
+// Prints a page, which is a timetable or a board. `lay_out` returns none if it refuses the stop.
+fn print_page(folder: Path, stop_id: Str, lay_out: pure fn(Feed) -> Text?) -> u8 {
+  // No page is printed until the list of the feed's errors has been.
   claim before io.with_stdout(_) {
     last feed.read returned loaded and has_printed_errors(loaded.problems)
   }
@@ -134,7 +134,7 @@ fn print_timetable(folder: Path, stop_id: Str, lay_out: pure fn(Feed) -> Text?) 
     last feed.read returned loaded and has_told_of_backward_trips(loaded)
   }
 
-  // A timetable isn't printed in any other way.
+  // A page isn't printed in any other way.
   claim never uses Stdout except [io.with_stdout]
 
   claim if succeeds {
@@ -142,7 +142,7 @@ fn print_timetable(folder: Path, stop_id: Str, lay_out: pure fn(Feed) -> Text?) 
       or (last feed.read returned loaded and result == exit_code_for(loaded))
   }
 
-  // A timetable with exit code 0 comes from a feed whose trips each have at least two stop times.
+  // A page with exit code 0 comes from a feed whose trips each have at least two stop times.
   claim if succeeds and result == 0 {
     io.with_stdout never called or (last feed.read returned loaded and loaded.has_whole_trips())
   }
@@ -150,19 +150,17 @@ fn print_timetable(folder: Path, stop_id: Str, lay_out: pure fn(Feed) -> Text?) 
   names = io.list_names(folder)
   loaded = feed.read(read_files(folder, names), names)
   print_errors(loaded.problems)
-  text = lay_out(loaded) else return io.report(exit_trouble, why_no_timetable(loaded, stop_id))
+  text = lay_out(loaded) else return io.report(exit_trouble, why_refused(loaded, stop_id))
 
   io.with_stdout(add => add(text))
-  if left_out.frequencies_note(names) is some(note) { print_to_stderr(note) }
+  if file_names.frequencies_note(names) is some(note) { print_to_stderr(note) }
   if not has_errors(loaded) { return 0 }
   io.report(exit_feed_errors, "gtfs: the feed has errors, so this timetable may be wrong")
 }
 
 fn departures(folder: Path, stop_id: Str, date_text: Str, options: Departures) -> u8 {
-  claim never uses Stdout except [print_timetable, cli.report]
-  claim if succeeds {
-    print_timetable never called or last print_timetable returned result
-  }
+  claim never uses Stdout except [print_page, cli.report]
+  claim if succeeds { print_page never called or last print_page returned result }
 
   date = Date.parse(date_text)
     else calendar.parse_date(date_text)
@@ -170,7 +168,7 @@ fn departures(folder: Path, stop_id: Str, date_text: Str, options: Departures) -
       cli.invalid("gtfs", "DATE has to be a real date, as in 2027-01-15 or 20270115")
     )
 
-  print_timetable(
+  print_page(
     folder,
     stop_id,
     loaded => layout.stop_timetable(loaded, stop_id, date, options.estimate),
@@ -178,13 +176,13 @@ fn departures(folder: Path, stop_id: Str, date_text: Str, options: Departures) -
 }
 
 fn board(folder: Path, stop_id: Str, from: Str, to: Str) -> u8 {
-  claim never uses Stdout except [print_timetable, cli.report]
+  claim never uses Stdout except [print_page, cli.report]
   claim if succeeds {
-    print_timetable never called or (last print_timetable returned code and result == code)
+    print_page never called or (last print_page returned code and result == code)
   }
 
   ends = window.parse(from, to) catch e { return cli.report(cli.invalid("gtfs", e.message)) }
-  print_timetable(folder, stop_id, loaded => layout.stop_board(loaded, stop_id, ends))
+  print_page(folder, stop_id, loaded => layout.stop_board(loaded, stop_id, ends))
 }
 
 fn run(command: Command) -> u8 {

@@ -184,9 +184,9 @@ fn read_call(edit sheet: Sheet, sequence: Int) -> Call {
     sheet.warn("only one of arrival_time and departure_time is given, so it stands for both")
   }
 
-  is_untimed = lacks_arrival and lacks_departure
+  has_empty_times = lacks_arrival and lacks_departure
   timepoint = fields.choice(edit sheet, "timepoint", 0, 1)
-  if is_untimed and timepoint == 1 { sheet.error("timepoint is 1, but the stop has no times") }
+  if has_empty_times and timepoint == 1 { sheet.error("timepoint is 1, but the stop has no times") }
   pickup_type = fields.choice(edit sheet, "pickup_type", 0, 3) else 0
   _ = fields.choice(edit sheet, "drop_off_type", 0, 3)
   Call {
@@ -195,7 +195,7 @@ fn read_call(edit sheet: Sheet, sequence: Int) -> Call {
     stop_id: sheet.text("stop_id"),
     arrival,
     departure,
-    is_untimed,
+    has_empty_times,
     is_approximate: timepoint == 0,
     pickup: Pickup.all[pickup_type],
     headsign: sheet.text("stop_headsign"),
@@ -221,7 +221,7 @@ fn check_ends(calls: [Call], edit problems: Problems) {
   claim problems.includes(old problems)
 
   for at, call in calls {
-    if call.is_untimed and (at == 0 or at == calls.size - 1) {
+    if call.has_empty_times and (at == 0 or at == calls.size - 1) {
       end = if at == 0 { "first" } else { "last" }
       problems.error(:stop_times, call.line, "the trip's {end} stop has no times")
     }

@@ -9,14 +9,14 @@ import ./sheet { Sheet }
 pub type Pickup = regular | not_offered | phone_agency | ask_driver
 
 // A trip's call at a stop, which is a row of stop_times.txt. A time is none if it's empty or bad,
-// and `is_untimed` means that both were empty.
+// and `has_empty_times` means that both were empty.
 pub data Call {
   line: Int,
   sequence: Int,
   stop_id: Text,
   arrival: ServiceTime?,
   departure: ServiceTime?,
-  is_untimed: Bool = false,
+  has_empty_times: Bool = false,
   is_approximate: Bool = false,
   pickup: Pickup = :regular,
   headsign: Text = "",

@@ -57,7 +57,6 @@ it has been mended. README.md lists those cases.
   error stands for every trip.
 - A trips.txt gets "the file has no trips" only if its rows would have been read, even if its header
   lacks a column. A bad row still counts as a row.
-- A file that's a link to somewhere outside the feed's folder is refused.
 
 ### Values
 - Hours have one to three digits. A trip's first and last stops need a time.

@@ -47,14 +47,14 @@ pub fn read(contents: [u8]?, edit problems: Problems) -> Stops {
   }
 
   problems.add_all(sheet.problems)
-  stations_without_platforms = find_stations_without_platforms(by_id)
-  stops = Stops { ids, by_id, stations_without_platforms }
+  var stops = Stops { ids, by_id, stations_without_platforms: Set() }
 
   // A parent may come later in the file than its child.
   for child in children {
     if stops.parent_problem(child) is some(message) { problems.error(:stops, child.line, message) }
   }
 
+  stops.stations_without_platforms = find_stations_without_platforms(stops.by_id)
   for id in stops.stations_without_platforms {
     problems.warn(:stops, stops.by_id[id].line, "station \"{id}\" has no platforms")
   }
